@@ -1,0 +1,40 @@
+// The ground as the groundskeeper drew it, in squares of one metre.
+import ./geometry { Rect, Side }
+
+pub type Percent = Int where 0 <= it <= 100
+
+pub type Square =
+  | grass(damage: Percent)  // how much of its life earlier seasons have used
+  | new_turf                // grass that was replaced last summer
+  | fence
+  | path
+
+pub fn Square.is_turf(self) -> Bool { self is :grass(_) | :new_turf }
+
+pub fn Square.damage(self) -> Percent {
+  if self is :grass(damage) { damage } else { 0 }
+}
+
+pub type Field {
+  pub readonly width: Side,
+  pub readonly height: Side,
+  pub readonly rows: List<List<Square>>,
+} where rows.size == height and every row in rows { row.size == width }
+
+pub fn Field.new(width: Side, height: Side) -> Field {
+  Field { width, height, rows: List.filled(height, List.filled(width, Square.grass(0))) }
+}
+
+pub fn Field.bounds(self) -> Rect { Rect { left: 0, top: 0, right: @width, bottom: @height } }
+
+pub fn Field.at(self, x: Int, y: Int) -> Square {
+  require @bounds().has(x, y)
+
+  @rows[y][x]
+}
+
+pub fn Field.set(edit self, x: Int, y: Int, square: Square) {
+  require @bounds().has(x, y)
+
+  @rows[y][x] = square
+}

@@ -1,0 +1,14 @@
+fn picture(scene: Scene, size: (Int, Int)) -> List<Text> {
+  var frame = Frame.new(size)
+  draw(edit frame, scene)
+  frame.text().lines().map(line => "{line}")
+}
+
+test "a single fence post or bare square still shows when a cell covers many squares" {
+  var field = Field.new(40, 20)
+  field.set(7, 3, :fence)
+  field.set(22, 14, :path)
+  field.set(31, 19, :grass(100))
+  scene = Scene { field, zoom: :whole_field, focus: Point { x: 0, y: 0 } }
+  expect picture(scene, (10, 4)) == ["##########", "# #      #", "#    = ▓ #", "##########"]
+}
