@@ -1,0 +1,84 @@
+// The times at which a pitch is used each week.
+
+pub table Day | title: Str {
+  monday      | "Mon"
+  tuesday     | "Tue"
+  wednesday   | "Wed"
+  thursday    | "Thu"
+  friday      | "Fri"
+  saturday    | "Sat"
+  sunday      | "Sun"
+}
+
+// Minutes after midnight.
+pub type Minute = Int where 0 <= it <= 24 * 60
+
+// The pitch is free again at `end`, so the next booking may start then.
+pub data Booking { day: Day, start: Minute, end: Minute } where start < end
+
+pub spec fn Booking.covers(self, day: Day, minute: Int) -> Bool {
+  @day == day and @start <= minute < @end
+}
+
+pub fn Booking.clashes_with(self, other: Booking) -> Bool {
+  @day == other.day and @start < other.end and other.start < @end
+}
+
+pub fn Booking.text(self) -> Text { "{@day.title} {clock_text(@start)}-{clock_text(@end)}" }
+
+fn clock_text(minute: Minute) -> Text { "{minute / 60}:{(minute % 60).zero_pad(2)}" }
+
+pub fn list_text(bookings: [Booking]) -> Text { bookings.map(booking => booking.text()).join(", ") }
+
+pub type Mistake = unreadable(Text) | booked_twice(Booking, Booking)
+
+pub fn Mistake.message(self) -> Text {
+  match self {
+    :unreadable(typed) => "\"{typed}\" isn't a day and its times, such as Sat 14:00-15:30."
+    :booked_twice(first, second) => "{first.text()} overlaps {second.text()}."
+  }
+}
+
+// Reads one pitch's week, such as "Tue 18-19:30, Sat 14:00-16:00".
+pub fn parse_list(text: Str) -> List<Booking> {
+  var bookings = List<Booking>()
+  for entry in text.split(',') {
+    if entry.is_blank() { continue }
+    bookings.push(parse(entry.trim()) else fail Mistake.unreadable(entry.trim()))
+  }
+
+  check_week(bookings)
+  bookings
+}
+
+// An hour that's booked twice would count as two hours of wear.
+pub fn check_week(bookings: [Booking]) {
+  for index, booking in bookings {
+    if bookings[..index].first_where(earlier => earlier.clashes_with(booking)) is some(clash) {
+      fail Mistake.booked_twice(clash, booking)
+    }
+  }
+}
+
+fn parse(text: Str) -> Booking? {
+  (word, times) = text.cut(' ')
+  (from, until) = (try times).cut('-')
+  day = try parse_day(word)
+  start = try parse_clock(from.trim())
+  end = try parse_clock((try until).trim())
+  if start < end { Booking { day, start, end } } else { none }
+}
+
+fn parse_day(word: Str) -> Day? {
+  if word.size < 3 { return none }
+  Day.all.first_where(day => day.name.starts_with(word.lower_ascii()))
+}
+
+fn parse_clock(text: Str) -> Minute? {
+  (hour_digits, after_colon) = text.cut(':')
+  minute_digits = after_colon else "00"
+  hour = try hour_digits.parse_digits(10)
+  minute = try minute_digits.parse_digits(10)
+  if hour > 24 or minute > 59 or minute_digits.size != 2 { return none }
+  Minute.of(hour * 60 + minute)
+}
