@@ -38,3 +38,36 @@ pub fn Field.set(edit self, x: Int, y: Int, square: Square) {
 
   @rows[y][x] = square
 }
+
+pub table Obstacle | title: Str {
+  boundary         | "the edge of the field"
+  fence            | "a fence"
+  path             | "a path"
+}
+
+pub spec fn Field.is_all_turf(self, area: Rect) -> Bool {
+  0 <= area.left
+    and area.right <= @width
+    and 0 <= area.top
+    and area.bottom <= @height
+    and every y in area.top..area.bottom {
+      every x in area.left..area.right { @rows[y][x].is_turf() }
+    }
+}
+
+pub fn Field.obstacle_in(self, area: Rect) -> Obstacle? {
+  claim (result is none) == @is_all_turf(area)
+
+  if area.intersection(@bounds()) != area { return :boundary }
+  for y in area.top..area.bottom {
+    for x in area.left..area.right {
+      match @rows[y][x] {
+        :fence => return :fence
+        :path => return :path
+        :grass(_) | :new_turf => {}
+      }
+    }
+  }
+
+  none
+}

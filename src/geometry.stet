@@ -5,6 +5,7 @@
 pub const max_side = 1000
 
 pub type Side = Int where 1 <= it <= max_side
+pub type Metres = Int where 0 <= it <= max_side
 
 pub data Point { x: Int, y: Int }
 

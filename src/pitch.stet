@@ -1,0 +1,44 @@
+// A pitch: its size, where it lies and when it's used.
+import ./booking { Booking }
+import ./geometry { Metres, Rect, Side }
+
+pub type Name = Text where not it.is_blank(), "can't be blank"
+
+// The usual sizes, in metres. A pitch starts as one of these and may then be given any size.
+pub table Format | title: Str    | length: Side | width: Side {
+  full_size      | "Full-size"   | 100          | 64
+  youth          | "Youth 11v11" | 82           | 50
+  nine_a_side    | "Junior 9v9"  | 73           | 46
+  seven_a_side   | "Junior 7v7"  | 55           | 37
+  five_a_side    | "Junior 5v5"  | 37           | 27
+}
+
+// The way that play runs, from goal to goal.
+pub table Direction | title: Str       | turned: Direction {
+  east_west         | "east to west"   | :north_south
+  north_south       | "north to south" | :east_west
+}
+
+// `x` and `y` are the north-west corner of its lines.
+pub data Pitch {
+  name: Name,
+  length: Side,
+  width: Side,
+  margin: Metres = 3,
+  x: Metres = 0,
+  y: Metres = 0,
+  direction: Direction = :east_west,
+  bookings: List<Booking> = [],
+}
+
+pub fn Pitch.new(name: Name, format: Format) -> Pitch {
+  Pitch { name, length: format.length, width: format.width }
+}
+
+// The squares inside its lines.
+pub fn Pitch.area(self) -> Rect {
+  (across, down) = if @direction is :east_west { (@length, @width) } else { (@width, @length) }
+  Rect { left: @x, top: @y, right: @x + across, bottom: @y + down }
+}
+
+pub fn Pitch.area_with_margin(self) -> Rect { @area().grown(@margin) }

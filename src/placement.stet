@@ -1,0 +1,97 @@
+// Where a pitch may go.
+import ./booking { Booking, Day }
+import ./field { Field, Obstacle }
+import ./pitch { Pitch }
+
+pub type Conflict = blocked(Obstacle) | double_booked(other_pitch: Text, its_booking: Booking)
+
+pub fn Conflict.message(self, pitch_name: Str) -> Text {
+  match self {
+    :blocked(obstacle) => "{pitch_name} or its margin would cross {obstacle.title}."
+    :double_booked(other, booking) =>
+      "{pitch_name} is too close to {other}, which plays {booking.text()}."
+  }
+}
+
+pub spec fn is_safe(field: Field, pitches: [Pitch]) -> Bool {
+  every i in 0..pitches.size { fits(field, pitches, i, pitches[i]) }
+}
+
+// Whether `pitch` could take the place of the one at `index`, or be added if there's none there.
+pub spec fn fits(field: Field, pitches: [Pitch], index: Int, pitch: Pitch) -> Bool {
+  field.is_all_turf(pitch.area_with_margin())
+    and every other in 0..pitches.size { other == index or can_share_field(pitch, pitches[other]) }
+}
+
+spec fn can_share_field(a: Pitch, b: Pitch) -> Bool {
+  not are_close(a, b) or every ours in a.bookings {
+    every theirs in b.bookings { not ours.clashes_with(theirs) }
+  }
+}
+
+// Two margins may cover the same grass, but neither may reach the other pitch.
+fn are_close(a: Pitch, b: Pitch) -> Bool {
+  not a.area().grown(max(a.margin, b.margin)).intersection(b.area()).is_empty()
+}
+
+// Says why `pitch` doesn't fit, or returns none if it does.
+pub fn conflict(field: Field, pitches: [Pitch], index: Size, pitch: Pitch) -> Conflict? {
+  claim (result is none) == fits(field, pitches, index, pitch)
+
+  if field.obstacle_in(pitch.area_with_margin()) is some(obstacle) { return :blocked(obstacle) }
+  for at, other in pitches {
+    if at != index and are_close(pitch, other) and clashing_booking(pitch, other) is some(booking) {
+      return :double_booked(other.name, booking)
+    }
+  }
+
+  none
+}
+
+fn clashing_booking(pitch: Pitch, other: Pitch) -> Booking? {
+  other.bookings.first_where(theirs => pitch.bookings.any(ours => ours.clashes_with(theirs)))
+}
+
+// The rest says what a safe layout means for someone who's standing on the field. It doesn't use
+// the rectangles or the comparison of times above, so it doesn't share their mistakes.
+
+spec fn is_within(pitch: Pitch, metres: Int, x: Int, y: Int) -> Bool {
+  along = if pitch.direction is :east_west { x - pitch.x } else { y - pitch.y }
+  across = if pitch.direction is :east_west { y - pitch.y } else { x - pitch.x }
+  -metres <= along < pitch.length + metres and -metres <= across < pitch.width + metres
+}
+
+spec fn is_in_use(pitch: Pitch, day: Day, minute: Int) -> Bool {
+  any booking in pitch.bookings { booking.covers(day, minute) }
+}
+
+pub proof fn nobody_runs_into_a_fence_or_path(
+  field: Field,
+  pitches: [Pitch],
+  i: Size,
+  x: Int,
+  y: Int,
+) {
+  require is_safe(field, pitches), i < pitches.size, is_within(pitches[i], pitches[i].margin, x, y)
+
+  claim 0 <= x < field.width and 0 <= y < field.height
+  claim field.rows[y][x] is not :fence and field.rows[y][x] is not :path
+}
+
+pub proof fn nobody_runs_into_another_game(
+  field: Field,
+  pitches: [Pitch],
+  i: Size,
+  j: Size,
+  day: Day,
+  minute: Int,
+) {
+  require is_safe(field, pitches), i < pitches.size, j < pitches.size, i != j
+  require is_in_use(pitches[i], day, minute), is_in_use(pitches[j], day, minute)
+
+  claim every x: Int {
+    every y: Int {
+      not (is_within(pitches[i], pitches[i].margin, x, y) and is_within(pitches[j], 0, x, y))
+    }
+  }
+}
