@@ -1,6 +1,7 @@
 // A pitch: its size, where it lies and when it's used.
 import ./booking { Booking }
 import ./geometry { Metres, Rect, Side }
+import ./pattern { Pattern }
 
 pub type Name = Text where not it.is_blank(), "can't be blank"
 
@@ -28,6 +29,7 @@ pub data Pitch {
   x: Metres = 0,
   y: Metres = 0,
   direction: Direction = :east_west,
+  pattern: Pattern = :matches,
   bookings: List<Booking> = [],
 }
 
@@ -42,3 +44,5 @@ pub fn Pitch.area(self) -> Rect {
 }
 
 pub fn Pitch.area_with_margin(self) -> Rect { @area().grown(@margin) }
+
+pub fn Pitch.weekly_minutes(self) -> Int { @bookings.sum(booking => booking.end - booking.start) }

@@ -1,0 +1,14 @@
+// The figures that turn hours of play into a bill.
+import ./field { Percent }
+
+pub type Money = Decimal(2)
+pub type Price = Money where 0.01 <= it <= 1_000_000
+pub type Weeks = Int where 1 <= it <= 52
+pub type Hours = Int where 1 <= it <= 10_000
+
+pub data Rates {
+  turf_price: Price = 12.50,  // for one square, laid
+  season_weeks: Weeks = 30,
+  turf_life: Hours = 120,  // of matches, on the busiest square of a goalmouth
+  regrowth: Percent = 40,  // of a square's damage, over the summer
+}
