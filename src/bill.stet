@@ -1,0 +1,59 @@
+// What it will cost to replace the turf that wears out.
+import ./field { Field, Square }
+import ./pitch { Pitch }
+import ./rates { Money, Rates }
+import ./wear
+
+pub data Bill {
+  squares: Int,
+  repeat_squares: Int,  // those that were also replaced last summer
+  cost: Money,
+}
+
+pub spec fn wears_out(field: Field, pitches: [Pitch], rates: Rates, x: Int, y: Int) -> Bool {
+  field.bounds().has(x, y)
+    and field.rows[y][x].is_turf()
+    and wear.total_at(field, pitches, rates, x, y) >= wear.limit(rates)
+}
+
+pub spec fn worn_squares(field: Field, pitches: [Pitch], rates: Rates) -> Int {
+  range_list(0, field.height).sum(y => worn_in_row(field, pitches, rates, y))
+}
+
+spec fn worn_in_row(field: Field, pitches: [Pitch], rates: Rates, y: Int) -> Int {
+  range_list(0, field.width).count(x => wears_out(field, pitches, rates, x, y))
+}
+
+pub fn needs_replacing(square: Square, its_wear: Int, rates: Rates) -> Bool {
+  square.is_turf() and its_wear >= wear.limit(rates)
+}
+
+pub fn estimate(field: Field, pitches: [Pitch], rates: Rates) -> Bill {
+  claim result.squares == worn_squares(field, pitches, rates)
+  claim result.cost == rates.turf_price * result.squares
+
+  // However many pitches are piled up, the club never buys more turf than the field holds.
+  claim 0 <= result.squares <= field.width * field.height
+
+  var squares = 0, repeat_squares = 0
+  for y, row in field.rows {
+    invariant squares == range_list(0, y).sum(done => worn_in_row(field, pitches, rates, done))
+    invariant 0 <= squares <= field.width * y
+
+    row_wear = wear.forecast_row(field, pitches, rates, y)
+    spec before = squares
+    for x, square in row {
+      invariant squares
+        == before + range_list(0, x).count(done => wears_out(field, pitches, rates, done, y))
+
+      if needs_replacing(square, row_wear[x], rates) {
+        squares += 1
+        if square is :new_turf { repeat_squares += 1 }
+      }
+    }
+  }
+
+  Bill { squares, repeat_squares, cost: rates.turf_price * squares }
+}
+
+pub fn money_text(amount: Money) -> Text { amount.text().with_commas() }
