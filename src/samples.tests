@@ -1,9 +1,18 @@
 // Helpers that the tests share.
 import ./booking
+import ./field { Field }
 import ./geometry { Metres }
 import ./pitch { Pitch }
+import ./plan { Plan }
 
 // A pitch of 37 by 27 m, with a margin of 3 m.
 pub fn junior(x: Metres, y: Metres, bookings: Str = "") -> Pitch {
   Pitch { ..Pitch.new("Minis", :five_a_side), x, y, bookings: booking.parse_list(bookings) }
+}
+
+// A plan for a field of 100 by 60 m.
+pub fn plan_of(pitches: [Pitch]) -> Plan {
+  var plan = Plan.new(Field.new(100, 60))
+  for index, pitch in pitches { plan.place(index, pitch) }
+  plan
 }

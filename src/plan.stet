@@ -1,0 +1,94 @@
+// All that the club has planned: one field, and the layouts that it's choosing between. Every
+// change goes through here, and one that would make a layout unsafe is refused.
+import ./bill { Bill }
+import ./field { Field }
+import ./pitch { Name, Pitch }
+import ./placement { Conflict, fits, is_safe }
+import ./rates { Rates }
+
+pub data Layout { name: Name, pitches: List<Pitch> }
+
+pub type Plan {
+  pub readonly field: Field,
+  pub readonly layouts: List<Layout>,
+  pub readonly current: Size,
+  pub rates: Rates,
+} where current < layouts.size
+  claim are_safe(@field, @layouts)
+
+spec fn are_safe(field: Field, layouts: [Layout]) -> Bool {
+  every layout in layouts { is_safe(field, layout.pitches) }
+}
+
+pub data Refusal { layout: Text, pitch: Text, conflict: Conflict }
+
+pub fn Refusal.message(self) -> Text { "{@layout}: {@conflict.message(@pitch)}" }
+
+pub fn Plan.new(take field: Field) -> Plan {
+  Plan { field, layouts: [Layout { name: "Layout 1", pitches: [] }], current: 0, rates: Rates {} }
+}
+
+pub fn Plan.layout(self) -> read Layout { @layouts[@current] }
+
+pub fn Plan.pitches(self) -> [Pitch] { @layouts[@current].pitches }
+
+pub fn Plan.bill_for(self, pitches: [Pitch]) -> Bill { bill.estimate(@field, pitches, @rates) }
+
+pub fn Plan.conflict(self, index: Size, pitch: Pitch) -> Conflict? {
+  placement.conflict(@field, @pitches(), index, pitch)
+}
+
+// Returns `pitches` with the one at `index` replaced, or with one more if `index` is just past
+// them.
+pub fn with_pitch(pitches: [Pitch], index: Size, pitch: Pitch) -> List<Pitch> {
+  require index <= pitches.size
+
+  claim result.size == max(pitches.size, index + 1) and result[index] == pitch
+  claim every other in 0..pitches.size { other == index or result[other] == pitches[other] }
+
+  var changed = copy pitches
+  if index < pitches.size { changed[index] = pitch } else { changed.push(pitch) }
+  changed
+}
+
+// Adds a pitch to the current layout, or changes one.
+pub fn Plan.place(edit self, index: Size, pitch: Pitch) {
+  require index <= @pitches().size
+
+  claim succeeds == fits(old @field, (old self).pitches(), index, pitch)
+  claim if succeeds { @pitches() == with_pitch((old self).pitches(), index, pitch) }
+  claim if fails { self == old self }
+
+  if @conflict(index, pitch) is some(conflict) {
+    fail Refusal { layout: @layout().name, pitch: pitch.name, conflict }
+  }
+
+  @layouts[@current].pitches = with_pitch(@pitches(), index, pitch)
+}
+
+pub fn Plan.remove_pitch(edit self, index: Size) {
+  require index < @pitches().size
+
+  @layouts[@current].pitches.remove(index)
+}
+
+// The layouts share the field, so it has to suit all of them.
+pub fn Plan.set_field(edit self, take field: Field) {
+  claim succeeds == are_safe(field, old @layouts)
+  claim if succeeds { @field == field and @layouts == old @layouts } else { self == old self }
+
+  check_layouts(field, @layouts)
+  @field = field
+}
+
+fn check_layouts(field: Field, layouts: [Layout]) {
+  claim succeeds == are_safe(field, layouts)
+
+  for layout in layouts {
+    for index, pitch in layout.pitches {
+      if placement.conflict(field, layout.pitches, index, pitch) is some(conflict) {
+        fail Refusal { layout: layout.name, pitch: pitch.name, conflict }
+      }
+    }
+  }
+}
