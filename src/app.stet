@@ -1,8 +1,9 @@
 // The state of the interface, and what the user can do to it. Nothing here knows about the screen
 // or the disk.
 import ./field { Field }
+import ./plan { Plan }
 import ./viewport { Zoom }
 
-pub data App { field: Field, zoom: Zoom = :whole_field }
+pub data App { plan: Plan, zoom: Zoom = :whole_field }
 
-pub fn App.new() -> App { App { field: Field.new(180, 120) } }
+pub fn App.new() -> App { App { plan: Plan.new(Field.new(180, 120)) } }

@@ -1,9 +1,12 @@
 // Draws the field from above. Everything has a mark of its own as well as a colour, so the map can
 // be read on a terminal that has no colours.
-import extra/tui { Color, Frame, Style }
+import extra/tui { Color, Frame, Run, Style }
 import ./field { Field }
 import ./geometry { Point, Rect }
+import ./pitch { Pitch }
+import ./rates { Rates }
 import ./viewport { Viewport, Zoom }
+import ./wear
 
 // A cell usually covers several squares, and shows the one that's latest in this table.
 table Shade   | mark: Str | color: Color   | background: Color {
@@ -19,14 +22,47 @@ table Shade   | mark: Str | color: Color   | background: Color {
 
 fn Shade.style(self) -> Style { Style { color: @color, background: @background } }
 
-pub data Scene { field: read Field, zoom: Zoom, focus: Point }
+pub fn legend() -> List<Run> {
+  entries: [(Shade, Str); 7] = [
+    (:scuffed, "25%"),
+    (:thin, "50%"),
+    (:nearly_bare, "75% worn"),
+    (:worn_out, "to replace"),
+    (:new_turf, "new turf"),
+    (:path, "path"),
+    (:fence, "fence"),
+  ]
+  entries.flat_map(((shade, title)) => [
+    Run { text: shade.mark, style: shade.style() },
+    Run { text: " {title}  " },
+  ])
+}
 
-fn Scene.shade_at(self, x: Int, y: Int) -> Shade {
+pub data Scene {
+  field: read Field,
+  pitches: [Pitch],
+  rates: Rates,
+  focus: Point,
+  zoom: Zoom = :whole_field,
+  selected: Size? = none,
+  is_misplaced: Bool = false,  // whether the selected pitch can't stay where it is
+}
+
+// A scene that has been fitted to a frame.
+data Picture {
+  field: read Field,
+  wear: List<List<Int>>,
+  wear_limit: Int,
+  view: Viewport,
+  screen: Rect,
+}
+
+fn Picture.shade_at(self, x: Int, y: Int) -> Shade {
   square = @field.at(x, y)
   if square is :fence { return :fence }
   if square is :path { return :path }
 
-  match square.damage() {
+  match @wear[y][x] * 100 / @wear_limit {
     0..=24 => if square is :new_turf { :new_turf } else { :sound }
     25..=49 => :scuffed
     50..=74 => :thin
@@ -35,8 +71,8 @@ fn Scene.shade_at(self, x: Int, y: Int) -> Shade {
   }
 }
 
-fn Scene.shade_of(self, squares: Rect) -> Shade {
-  inside = squares.intersection(@field.bounds())
+fn Picture.shade_of_cell(self, column: Int, row: Int) -> Shade {
+  inside = @view.squares_of(column, row).intersection(@field.bounds())
   if inside.is_empty() { return :fence }
 
   var shown = Shade.sound
@@ -51,13 +87,64 @@ fn Scene.shade_of(self, squares: Rect) -> Shade {
 }
 
 pub fn draw(edit frame: Frame, scene: Scene) {
-  view = Viewport.new(scene.field.bounds(), (frame.columns, frame.rows), scene.zoom, scene.focus)
-  screen = Rect { left: 0, top: 0, right: frame.columns, bottom: frame.rows }
-  cells = view.cells_of(scene.field.bounds()).grown(1).intersection(screen)
+  picture = Picture {
+    field: scene.field,
+    wear: wear.forecast(scene.field, scene.pitches, scene.rates),
+    wear_limit: wear.limit(scene.rates),
+    view: Viewport.new(scene.field.bounds(), (frame.columns, frame.rows), scene.zoom, scene.focus),
+    screen: Rect { left: 0, top: 0, right: frame.columns, bottom: frame.rows },
+  }
+
+  picture.draw_ground(edit frame)
+  for pitch in scene.pitches { picture.draw_pitch(edit frame, pitch, :plain) }
+  if scene.selected is some(index) {
+    pen: Pen = if scene.is_misplaced { :misplaced } else { :selected }
+    picture.draw_pitch(edit frame, scene.pitches[index], pen)
+  }
+}
+
+fn Picture.draw_ground(self, edit frame: Frame) {
+  cells = @view.cells_of(@field.bounds()).grown(1).intersection(@screen)
   for row in cells.top..cells.bottom {
     for column in cells.left..cells.right {
-      shade = scene.shade_of(view.squares_of(column, row))
+      shade = @shade_of_cell(column, row)
       frame.put(column, row, shade.mark, shade.style())
     }
   }
+}
+
+// `box` is a box of three rows by three columns.
+table Pen   | box: Str    | color: Color {
+  plain     | "┌─┐│ │└─┘" | :numbered(231)
+  selected  | "╔═╗║ ║╚═╝" | :numbered(226)
+  misplaced | "xxxx xxxx" | :numbered(213)
+}
+
+fn Picture.draw_pitch(self, edit frame: Frame, pitch: Pitch, pen: Pen) {
+  cells = @view.cells_of(pitch.area())
+  visible = cells.intersection(@screen)
+  box = pen.box.char_list()
+  for row in visible.top..visible.bottom {
+    for column in visible.left..visible.right {
+      line = box[3 * third(row, cells.top, cells.bottom) + third(column, cells.left, cells.right)]
+      if line == ' ' { continue }
+
+      // A goalmouth lies on the goal line, which mustn't hide it.
+      shade = @shade_of_cell(column, row)
+      if shade is not :worn_out {
+        frame.put(column, row, "{line}", Style { color: pen.color, background: shade.background })
+      }
+    }
+  }
+
+  room = cells.right - cells.left - 2
+  if room > 0 {
+    label = Style { color: :numbered(16), background: pen.color }
+    frame.put(cells.left + 1, cells.top, tui.truncate(pitch.name, room), label)
+  }
+}
+
+// Returns 0 at the start of a range, 2 at its end and 1 in between.
+fn third(at: Int, start: Int, end: Int) -> Size {
+  if at == start { 0 } else if at == end - 1 { 2 } else { 1 }
 }

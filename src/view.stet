@@ -4,9 +4,16 @@ import ./app { App }
 import ./field_map { Scene }
 
 pub fn show(edit app: App) {
-  ui.label("Field: {app.field.width} x {app.field.height} m")
+  ui.label("Field: {app.plan.field.width} x {app.plan.field.height} m")
   ui.canvas((edit frame) => {
-    scene = Scene { field: app.field, zoom: app.zoom, focus: app.field.bounds().centre() }
+    scene = Scene {
+      field: app.plan.field,
+      pitches: app.plan.pitches(),
+      rates: app.plan.rates,
+      zoom: app.zoom,
+      focus: app.plan.field.bounds().centre(),
+    }
+
     field_map.draw(edit frame, scene)
   })
 
