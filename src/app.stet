@@ -1,9 +1,96 @@
 // The state of the interface, and what the user can do to it. Nothing here knows about the screen
 // or the disk.
-import ./field { Field }
-import ./plan { Plan }
+import ./geometry { Point }
+import ./pitch { Pitch }
+import ./plan { Plan, with_pitch }
 import ./viewport { Zoom }
 
-pub data App { plan: Plan, zoom: Zoom = :whole_field }
+pub type Mode = browsing | moving(HeldPitch)
 
-pub fn App.new() -> App { App { plan: Plan.new(Field.new(180, 120)) } }
+// A pitch that has been picked up. It isn't in the plan until it's put down, so it can be carried
+// over a path or another pitch.
+pub data HeldPitch { index: Size, pitch: Pitch }
+
+pub type Notice = news(Text) | warning(Text)
+
+pub data App {
+  plan: Plan,
+  earlier_plans: List<Frozen<Plan>> = [],
+  mode: Mode = :browsing,
+  selected: Size = 0,  // a pitch of the current layout, unless it has none
+  zoom: Zoom = :whole_field,
+  notice: Notice? = none,
+}
+
+// Makes a change that can be undone.
+pub fn App.commit(edit self, take changed: Plan) {
+  if changed != @plan { @earlier_plans.push(Frozen.of(replace(edit @plan, changed))) }
+  @mend_selection()
+}
+
+pub fn App.undo(edit self) {
+  earlier = @earlier_plans.pop() else return @warn("There's nothing to undo.")
+  @plan = earlier.into_owned()
+  @mend_selection()
+  @notice = :news("Undone.")
+}
+
+pub fn App.warn(edit self, message: Str) { @notice = :warning(message) }
+
+fn App.mend_selection(edit self) {
+  if @selected >= @plan.pitches().size { @selected = 0 }
+}
+
+pub fn App.selected_pitch(self) -> read Pitch? { @plan.pitches().get(@selected) }
+
+pub fn App.select_next(edit self, step: Int) {
+  count = @plan.pitches().size
+  if count > 0 { @selected = (@selected + step).floor_mod(count) }
+}
+
+// Returns the pitches as the user sees them, and the position of the highlighted one.
+pub fn App.shown_pitches(self) -> (List<Pitch>, Size?) {
+  pitches = @plan.pitches()
+  match @mode {
+    :moving(held) => (with_pitch(pitches, held.index, held.pitch), held.index)
+    else => (copy pitches, if pitches.is_empty() { none } else { @selected })
+  }
+}
+
+pub fn App.remove_pitch(edit self) {
+  pitch = @selected_pitch() else return
+  @notice = :news("{pitch.name} is removed. Press u to undo.")
+  var changed = @plan
+  changed.remove_pitch(@selected)
+  @commit(changed)
+}
+
+fn App.pick_up(edit self) {
+  if @mode is :browsing and @selected_pitch() is some(pitch) {
+    @mode = :moving(HeldPitch { index: @selected, pitch })
+  }
+}
+
+pub fn App.move_pitch(edit self, step: Point) {
+  @pick_up()
+  if edit @mode is :moving(held) {
+    held.pitch.slide(step, @plan.field.width, @plan.field.height)
+  }
+}
+
+pub fn App.turn_pitch(edit self) {
+  @pick_up()
+  if edit @mode is :moving(held) { held.pitch.turn(@plan.field.width, @plan.field.height) }
+}
+
+pub fn App.put_down(edit self) {
+  :moving(held) = @mode else return
+  var changed = @plan
+  changed.place(held.index, held.pitch) catch refusal {
+    return @warn("Not here. {refusal.conflict.message(refusal.pitch)}")
+  }
+
+  @selected = held.index
+  @mode = :browsing
+  @commit(changed)
+}

@@ -7,6 +7,8 @@ import screen_io { ScreenIo }
 import terminal
 import extra/term_ui as ui
 import ./app { App }
+import ./field { Field }
+import ./plan { Plan }
 import ./view
 
 // Fits soccer pitches onto a field, and prices the turf that they wear out.
@@ -30,7 +32,7 @@ fn run_on_screen(edit app: App) -> ui.Ending {
 
 fn main() -> u8 {
   _ = cli.read<Options>("pitch-planner") catch e { return cli.report(e) }
-  var app = App.new()
+  var app = App { plan: Plan.new(Field.new(180, 120)) }
   ending = run_on_screen(edit app) catch e {
     return io.report(1, "pitch-planner: can't use the terminal: {e}")
   }

@@ -1,6 +1,6 @@
 // A pitch: its size, where it lies and when it's used.
 import ./booking { Booking }
-import ./geometry { Metres, Rect, Side }
+import ./geometry { Metres, Point, Rect, Side }
 import ./pattern { Pattern }
 
 pub type Name = Text where not it.is_blank(), "can't be blank"
@@ -46,3 +46,17 @@ pub fn Pitch.area(self) -> Rect {
 pub fn Pitch.area_with_margin(self) -> Rect { @area().grown(@margin) }
 
 pub fn Pitch.weekly_minutes(self) -> Int { @bookings.sum(booking => booking.end - booking.start) }
+
+// Moves it, but stops its lines at the edges of a field of this size.
+pub fn Pitch.slide(edit self, step: Point, field_width: Side, field_height: Side) {
+  area = @area()
+  @x = max(@x + min(step.x, field_width - area.right), 0)
+  @y = max(@y + min(step.y, field_height - area.bottom), 0)
+}
+
+// Gives it a quarter turn about its middle.
+pub fn Pitch.turn(edit self, field_width: Side, field_height: Side) {
+  overhang = if @direction is :east_west { (@length - @width) / 2 } else { (@width - @length) / 2 }
+  @direction = @direction.turned
+  @slide(Point { x: overhang, y: -overhang }, field_width, field_height)
+}

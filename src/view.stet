@@ -1,23 +1,100 @@
 // What the screen shows, and what each key does.
 import extra/term_ui as ui
-import ./app { App }
+import extra/tui { Style }
+import ./app { App, Notice }
 import ./field_map { Scene }
+import ./keys
+import ./sidebar
+
+const sidebar_columns = 25
 
 pub fn show(edit app: App) {
-  ui.label("Field: {app.plan.field.width} x {app.plan.field.height} m")
-  ui.canvas((edit frame) => {
-    scene = Scene {
-      field: app.plan.field,
-      pitches: app.plan.pitches(),
-      rates: app.plan.rates,
-      zoom: app.zoom,
-      focus: app.plan.field.bounds().centre(),
-    }
-
-    field_map.draw(edit frame, scene)
+  // A notice stays until the next key.
+  ui.intercept_keys(_ => {
+    app.notice = none
+    false
   })
 
-  if ui.is_pressed(:char('z'), help: "zoom") { app.zoom = app.zoom.next }
-  if ui.is_pressed(:char('q'), help: "quit") { ui.quit() }
+  title_bar(app)
+  ui.row(height: :fill, gap: 1, () => {
+    ui.canvas((edit frame) => draw_map(edit frame, app))
+    ui.column(width: :fixed(sidebar_columns), gap: 1, () => show_sidebar(app))
+  })
+
+  ui.styled_text(field_map.legend(), wraps: false)
+  notice_line(app)
   ui.key_help()
+
+  match app.mode {
+    :browsing => browsing_keys(edit app)
+    :moving(_) => moving_keys(edit app)
+  }
+
+  if ui.is_pressed(:char('z'), help: "zoom") { app.zoom = app.zoom.next }
+}
+
+fn title_bar(app: App) {
+  field = app.plan.field
+  title = " {app.plan.layout().name} · Field {field.width} x {field.height} m"
+  ui.row(style: Style { reverse: true }, () => ui.label(title))
+}
+
+fn draw_map(edit frame: tui.Frame, app: App) {
+  (pitches, selected) = app.shown_pitches()
+  area = if selected is some(index) { pitches[index].area() } else { app.plan.field.bounds() }
+  scene = Scene {
+    field: app.plan.field,
+    pitches,
+    rates: app.plan.rates,
+    focus: area.centre(),
+    zoom: app.zoom,
+    selected,
+    is_misplaced: misplacement(app) is not none,
+  }
+
+  field_map.draw(edit frame, scene)
+}
+
+// Says why the pitch that's held can't be put down where it is.
+fn misplacement(app: App) -> Notice? {
+  :moving(held) = app.mode else return none
+  conflict = try app.plan.conflict(held.index, held.pitch)
+  :warning(conflict.message(held.pitch.name))
+}
+
+fn show_sidebar(app: App) {
+  (pitches, selected) = app.shown_pitches()
+  before = if pitches == app.plan.pitches() {
+    none
+  } else {
+    some(app.plan.bill_for(app.plan.pitches()))
+  }
+
+  sidebar.show_bill(app.plan.bill_for(pitches), before)
+  if selected is some(index) { sidebar.show_pitch(pitches, index) }
+}
+
+fn notice_line(app: App) {
+  match app.notice else misplacement(app) {
+    some(:news(message)) => ui.text(message, style: Style { color: :green })
+    some(:warning(message)) => ui.text(message, style: Style { color: :red, bold: true })
+    none => ui.label("")
+  }
+}
+
+fn browsing_keys(edit app: App) {
+  if keys.pressed_step() is some(step) { app.move_pitch(step) }
+  if ui.is_pressed(:tab, help: "next") { app.select_next(1) }
+  if ui.is_pressed(:tab, mods: :shift) { app.select_next(-1) }
+  if ui.is_pressed(:char('t')) { app.turn_pitch() }
+  if ui.is_pressed(:char('x')) { app.remove_pitch() }
+  if ui.is_pressed(:char('u')) { app.undo() }
+  if ui.is_pressed(:char('q'), help: "quit") { ui.quit() }
+}
+
+fn moving_keys(edit app: App) {
+  if keys.pressed_step() is some(step) { app.move_pitch(step) }
+  if ui.is_pressed(:enter, help: "put it down") { app.put_down() }
+  if ui.is_pressed(:escape, help: "cancel") { app.mode = :browsing }
+  if ui.is_pressed(:char('t'), help: "turn") { app.turn_pitch() }
 }

@@ -1,18 +1,44 @@
-// A Session runs the view with no terminal.
+import ./samples { junior, plan_of }
+import ./screens { after_keys, down, escape, right, shift_right, up }
 
-// Returns the text on the screen after these keys are typed.
-fn screen_after(keys: Str) -> Text {
-  var app = App.new(), session = ui.Session.new((40, 10))
-  session.send_keys(keys)
-  frame = session.render((edit provider) => with ui.View = edit provider { show(edit app) })
-  frame.text()
-}
-
-test "the screen shows the field and the keys" {
-  expect screen_after("").contains("180 x 120 m") and screen_after("").contains("####")
-  expect screen_after("").contains("quit")
+test "the screen shows the bill and the selected pitch" {
+  screen = after_keys(plan_of([junior(10, 10), junior(50, 20, "Sat 10-16")]), "\t").screen
+  expect screen.contains("Turf bill 550.00") and screen.contains("44 m² to replace")
+  expect screen.contains("50 m east, 20 m south") and screen.contains("Sat 10:00-16:00")
 }
 
 test "z zooms in until the boundary is out of sight, and then out again" {
-  expect not screen_after("zz").contains("#") and screen_after("zzz") == screen_after("")
+  plan = plan_of([])
+  expect after_keys(plan, "").screen.contains("##")
+    and not after_keys(plan, "zz").screen.contains("##")
+  expect after_keys(plan, "zzz").screen == after_keys(plan, "").screen
+}
+
+test "a pitch moves when it's put down, and Esc leaves it where it was" {
+  plan = plan_of([junior(10, 10)])
+  moves = "{right}{shift_right}{down}{down}{up}J"
+  expect after_keys(plan, "{moves}\r").app.plan.pitches() == [junior(21, 21)]
+  expect after_keys(plan, "{moves}{escape}").app == App { plan }
+}
+
+test "a pitch turns about its middle, and two turns bring it back" {
+  plan = plan_of([junior(10, 10)])
+  turned = after_keys(plan, "t\r").app.plan.pitches()[0]
+  expect (turned.x, turned.y) == (15, 5) and turned.direction is :north_south
+  expect after_keys(plan, "tt\r").app == App { plan }
+}
+
+test "a pitch can be carried over another game, but not put down on it" {
+  plan = plan_of([junior(3, 3, "Sat 10-12"), junior(43, 3, "Sat 11-13")])
+  refused = after_keys(plan, "l\r")
+  expect refused.app.plan == plan and refused.app.mode is :moving(_)
+  expect refused.screen.contains("too close to Minis, which plays Sat 11:00-13:00")
+}
+
+test "changes are undone one at a time" {
+  plan = plan_of([junior(10, 10), junior(50, 10)])
+  expect after_keys(plan, "l\r\txx").app.plan.pitches().is_empty()
+  expect after_keys(plan, "l\r\txxu").app.plan.pitches() == [junior(11, 10)]
+  expect after_keys(plan, "l\r\txxuuu").app.plan == plan
+  expect after_keys(plan, "u").screen.contains("nothing to undo")
 }

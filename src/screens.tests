@@ -1,0 +1,20 @@
+// Runs the whole interface with no terminal, for the tests of each screen.
+import extra/term_ui as ui
+import ./app { App }
+import ./plan { Plan }
+import ./view
+
+pub const up = "\x1b[A"
+pub const down = "\x1b[B"
+pub const right = "\x1b[C"
+pub const shift_right = "\x1b[1;2C"
+pub const escape = "\x1b"
+
+pub data Outcome { app: App, screen: Text }
+
+pub fn after_keys(plan: Plan, keys: Str) -> Outcome {
+  var app = App { plan }, session = ui.Session.new((80, 24))
+  session.send_keys(keys, uses_alt: false)
+  frame = session.render((edit provider) => with ui.View = edit provider { view.show(edit app) })
+  Outcome { app, screen: frame.text() }
+}

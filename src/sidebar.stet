@@ -1,0 +1,43 @@
+// The figures beside the map.
+import extra/term_ui as ui
+import extra/tui { Style }
+import ./bill { Bill, money_text }
+import ./booking
+import ./pitch { Pitch }
+
+pub fn heading(title: Str) { ui.label(title, style: Style { bold: true }) }
+
+// `before` is the bill without the move that's being tried.
+pub fn show_bill(bill: Bill, before: Bill?) {
+  ui.column(height: :fixed(4), () => {
+    heading("Turf bill {money_text(bill.cost)}")
+    ui.label("{bill.squares.with_commas()} m² to replace")
+    ui.label("{bill.repeat_squares.with_commas()} m² paid for twice")
+    if before is some(earlier) and earlier.cost != bill.cost {
+      change = money_text((bill.cost - earlier.cost).abs())
+      if bill.cost < earlier.cost {
+        ui.label("Saves {change}", style: Style { color: :green })
+      } else {
+        ui.label("Costs {change} more", style: Style { color: :red })
+      }
+    }
+  })
+}
+
+pub fn show_pitch(pitches: [Pitch], index: Size) {
+  pitch = pitches[index]
+  ui.column(() => {
+    heading(pitch.name)
+    ui.label("Pitch {index + 1} of {pitches.size}")
+    ui.label("{pitch.length} x {pitch.width} m, margin {pitch.margin} m")
+    ui.label("{pitch.x} m east, {pitch.y} m south")
+    ui.label("Wear: {pitch.pattern.title}")
+    ui.text(
+      if pitch.bookings.is_empty() {
+        "Not booked"
+      } else {
+        booking.list_text(pitch.bookings).replace(", ", "\n")
+      }
+    )
+  })
+}
