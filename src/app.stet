@@ -1,11 +1,13 @@
 // The state of the interface, and what the user can do to it. Nothing here knows about the screen
 // or the disk.
 import ./geometry { Point }
-import ./pitch { Pitch }
+import ./pitch { Format, Pitch }
+import ./pitch_form { PitchForm }
+import ./placement
 import ./plan { Plan, with_pitch }
 import ./viewport { Zoom }
 
-pub type Mode = browsing | moving(HeldPitch)
+pub type Mode = browsing | moving(HeldPitch) | choosing_format | editing_pitch(PitchForm)
 
 // A pitch that has been picked up. It isn't in the plan until it's put down, so it can be carried
 // over a path or another pitch.
@@ -93,4 +95,31 @@ pub fn App.put_down(edit self) {
   @selected = held.index
   @mode = :browsing
   @commit(changed)
+}
+
+pub fn App.start_pitch(edit self, format: Format) {
+  index = @plan.pitches().size
+  @mode = :editing_pitch(PitchForm.new(index, Pitch.new("Pitch {index + 1}", format)))
+}
+
+pub fn App.edit_pitch(edit self) {
+  if @selected_pitch() is some(pitch) { @mode = :editing_pitch(PitchForm.new(@selected, pitch)) }
+}
+
+// A pitch that's new, or no longer fits where it was, is left in the user's hand.
+pub fn App.submit_pitch(edit self) {
+  :editing_pitch(form) = @mode else return
+  pitch = form.read() catch invalid { return @warn(invalid.message) }
+  index = form.index
+  if index == @plan.pitches().size {
+    @mode = :moving(HeldPitch {
+      index,
+      pitch: placement.find_room(@plan.field, @plan.pitches(), pitch) else pitch,
+    })
+
+    @notice = :news("Move it with the arrows, and press Enter to put it down.")
+  } else {
+    @mode = :moving(HeldPitch { index, pitch })
+    @put_down()
+  }
 }

@@ -52,6 +52,27 @@ fn clashing_booking(pitch: Pitch, other: Pitch) -> Booking? {
   other.bookings.first_where(theirs => pitch.bookings.any(ours => ours.clashes_with(theirs)))
 }
 
+// Looks for somewhere to start a new pitch, beside the edge of the field or another pitch. That
+// misses some places that the user can find.
+pub fn find_room(field: Field, pitches: [Pitch], pitch: Pitch) -> Pitch? {
+  var lefts = Set.of([Int(pitch.margin)]), tops = Set.of([Int(pitch.margin)])
+  for other in pitches {
+    clearance = other.area().grown(max(pitch.margin, other.margin))
+    lefts.extend([other.x, clearance.right])
+    tops.extend([other.y, clearance.bottom])
+  }
+
+  for y in tops {
+    for x in lefts {
+      if not field.bounds().has(x, y) { continue }
+      placed = Pitch { ..pitch, x, y }
+      if conflict(field, pitches, pitches.size, placed) is none { return placed }
+    }
+  }
+
+  none
+}
+
 // The rest says what a safe layout means for someone who's standing on the field. It doesn't use
 // the rectangles or the comparison of times above, so it doesn't share their mistakes.
 

@@ -8,6 +8,7 @@ pub const up = "\x1b[A"
 pub const down = "\x1b[B"
 pub const right = "\x1b[C"
 pub const shift_right = "\x1b[1;2C"
+pub const clear = "\x15"  // Ctrl-U
 pub const escape = "\x1b"
 
 pub data Outcome { app: App, screen: Text }

@@ -2,6 +2,7 @@
 import extra/term_ui as ui
 import extra/tui { Style }
 import ./app { App, Notice }
+import ./dialogs
 import ./field_map { Scene }
 import ./keys
 import ./sidebar
@@ -28,6 +29,8 @@ pub fn show(edit app: App) {
   match app.mode {
     :browsing => browsing_keys(edit app)
     :moving(_) => moving_keys(edit app)
+    :choosing_format => dialogs.choose_format(edit app)
+    :editing_pitch(_) => dialogs.pitch_form(edit app)
   }
 
   if ui.is_pressed(:char('z'), help: "zoom") { app.zoom = app.zoom.next }
@@ -71,7 +74,11 @@ fn show_sidebar(app: App) {
   }
 
   sidebar.show_bill(app.plan.bill_for(pitches), before)
-  if selected is some(index) { sidebar.show_pitch(pitches, index) }
+  if selected is some(index) {
+    sidebar.show_pitch(pitches, index)
+  } else {
+    ui.text("There are no pitches yet. Press a to add one.")
+  }
 }
 
 fn notice_line(app: App) {
@@ -84,6 +91,8 @@ fn notice_line(app: App) {
 
 fn browsing_keys(edit app: App) {
   if keys.pressed_step() is some(step) { app.move_pitch(step) }
+  if ui.is_pressed(:char('a'), help: "add") { app.mode = :choosing_format }
+  if ui.is_pressed(:char('e'), help: "edit") { app.edit_pitch() }
   if ui.is_pressed(:tab, help: "next") { app.select_next(1) }
   if ui.is_pressed(:tab, mods: :shift) { app.select_next(-1) }
   if ui.is_pressed(:char('t')) { app.turn_pitch() }

@@ -1,0 +1,71 @@
+// The boxes that open over the map.
+import extra/term_ui as ui
+import extra/tui { Style }
+import ./app { App }
+import ./pattern { Pattern }
+import ./pitch { Format }
+
+const dialog_columns = 66
+const label_columns = 24
+
+pub fn choose_format(edit app: App) {
+  ui.dialog("format", "Add a pitch", width: :fixed(36), () => {
+    for index, format in Format.all {
+      key = Char('1' + u8(index))
+      ui.label("{key}  {format.title.pad_end(13)} {format.length} x {format.width} m")
+      if ui.is_pressed(:char(key)) { app.start_pitch(format) }
+    }
+
+    footer(edit app)
+  })
+}
+
+pub fn pitch_form(edit app: App) {
+  ui.dialog("pitch", "Pitch", width: :fixed(dialog_columns), () => {
+    if edit app.mode is :editing_pitch(form) {
+      var is_submitted = false
+      input("Name", edit form.name, edit is_submitted)
+      input(
+        "Weekly bookings",
+        edit form.bookings,
+        edit is_submitted,
+        "such as Tue 18-19:30, Sat 14-16",
+      )
+      pattern_choice(edit form.pitch.pattern)
+      input("Length (m)", edit form.length, edit is_submitted)
+      input("Width (m)", edit form.width, edit is_submitted)
+      input("Safety margin (m)", edit form.margin, edit is_submitted)
+      if ui.is_pressed(:enter, help: "accept") or is_submitted { app.submit_pitch() }
+    }
+
+    footer(edit app)
+  })
+}
+
+fn input(title: Str, edit value: Text, edit is_submitted: Bool, placeholder: Str = "") {
+  ui.row(() => {
+    ui.label(title, width: :fixed(label_columns))
+    if ui.text_input(title, edit value, placeholder) { is_submitted = true }
+  })
+}
+
+fn pattern_choice(edit pattern: Pattern) {
+  ui.row(() => {
+    ui.label("Pattern of wear", width: :fixed(label_columns))
+    ui.control("pattern", has_focus => {
+      ui.label("< {pattern.title} >", style: Style { reverse: has_focus })
+      if ui.is_pressed(:right) { pattern = neighbour(pattern, 1) }
+      if ui.is_pressed(:left) { pattern = neighbour(pattern, -1) }
+    })
+  })
+}
+
+fn neighbour(pattern: Pattern, step: Int) -> Pattern {
+  Pattern.all[(Int(pattern) + step).floor_mod(Pattern.all.size)]
+}
+
+fn footer(edit app: App) {
+  if ui.is_pressed(:escape, help: "cancel") { app.mode = :browsing }
+  ui.label("")
+  ui.key_help()
+}

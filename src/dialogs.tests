@@ -1,0 +1,39 @@
+import ./pitch { Pitch }
+import ./samples { junior, plan_of }
+import ./screens { after_keys, clear, escape, right }
+
+test "a new pitch is described, and then put down" {
+  keys = "a5{clear}Cubs\tsat 9-10\t{right}\t{clear}40\t\t{clear}2\r"
+  expect after_keys(plan_of([]), keys).app.plan.pitches().is_empty()
+  expect after_keys(plan_of([]), "{keys}\r").app.plan.pitches() == [
+    Pitch { ..junior(2, 2, "Sat 9-10"), name: "Cubs", pattern: :training, length: 40, margin: 2 },
+  ]
+}
+
+test "a new pitch starts clear of the games that are on at the same time" {
+  app = after_keys(plan_of([junior(3, 3, "Sat 9-10")]), "a5\tsat 9-10\r\r").app
+  expect app.selected == 1 and app.plan.pitches()[1].x == 43
+}
+
+test "a pitch that's too large for the field can't be put down" {
+  outcome = after_keys(plan_of([]), "a1\r\r")
+  expect outcome.app.plan.pitches().is_empty() and outcome.screen.contains("edge of the field")
+}
+
+test "a mistake is explained, and the form stays open" {
+  (keys, message) = each(
+    ("{clear} ", "It needs a name"),
+    ("\tSomeday", "\"Someday\" isn't a day"),
+    ("\t\t\t{clear}0", "The length has to be a whole number from 1 to 1000"),
+    ("\t\t\t\t\t{clear}-1", "The margin has to be"),
+  )
+  outcome = after_keys(plan_of([junior(3, 3)]), "e{keys}\r")
+  expect outcome.screen.contains(message) and outcome.app.mode is :editing_pitch(_)
+}
+
+test "a pitch whose new booking clashes is picked up, to be moved clear" {
+  plan = plan_of([junior(3, 3), junior(13, 3, "Sat 9-10")])
+  expect after_keys(plan, "e\tSun 9-10\r").app.plan.pitches()[0] == junior(3, 3, "Sun 9-10")
+  expect after_keys(plan, "e\tSat 9-10\r\r{escape}").app.plan == plan
+  expect after_keys(plan, "e\tSat 9-10\rLLLLL\r").app.plan.pitches()[0] == junior(53, 3, "Sat 9-10")
+}
