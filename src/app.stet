@@ -1,5 +1,6 @@
 // The state of the interface, and what the user can do to it. Nothing here knows about the screen
 // or the disk.
+import ./brush { Brush, Paint }
 import ./geometry { Point }
 import ./pitch { Format, Pitch }
 import ./pitch_form { PitchForm }
@@ -7,7 +8,12 @@ import ./placement
 import ./plan { Plan, with_pitch }
 import ./viewport { Zoom }
 
-pub type Mode = browsing | moving(HeldPitch) | choosing_format | editing_pitch(PitchForm)
+pub type Mode =
+  | browsing
+  | moving(HeldPitch)
+  | choosing_format
+  | editing_pitch(PitchForm)
+  | drawing(Brush)
 
 // A pitch that has been picked up. It isn't in the plan until it's put down, so it can be carried
 // over a path or another pitch.
@@ -122,4 +128,17 @@ pub fn App.submit_pitch(edit self) {
     @mode = :moving(HeldPitch { index, pitch })
     @put_down()
   }
+}
+
+pub fn App.start_drawing(edit self) {
+  @mode = :drawing(Brush { cursor: @plan.field.bounds().centre() })
+}
+
+pub fn App.paint(edit self, paint: Paint) {
+  :drawing(brush) = @mode else return
+  var changed = @plan, field = @plan.field
+  brush.paint(edit field, paint)
+  changed.set_field(field) catch refusal { return @warn(refusal.message()) }
+  @mode = :drawing(Brush { cursor: brush.cursor })
+  @commit(changed)
 }

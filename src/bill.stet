@@ -12,7 +12,7 @@ pub data Bill {
 
 pub spec fn wears_out(field: Field, pitches: [Pitch], rates: Rates, x: Int, y: Int) -> Bool {
   field.bounds().has(x, y)
-    and field.rows[y][x].is_turf()
+    and field.rows[y].value[x].is_turf()
     and wear.total_at(field, pitches, rates, x, y) >= wear.limit(rates)
 }
 
@@ -42,7 +42,7 @@ pub fn estimate(field: Field, pitches: [Pitch], rates: Rates) -> Bill {
 
     row_wear = wear.forecast_row(field, pitches, rates, y)
     spec before = squares
-    for x, square in row {
+    for x, square in row.value {
       invariant squares
         == before + range_list(0, x).count(done => wears_out(field, pitches, rates, done, y))
 

@@ -2,6 +2,7 @@
 import extra/term_ui as ui
 import extra/tui { Style }
 import ./app { App }
+import ./keys
 import ./pattern { Pattern }
 import ./pitch { Format }
 
@@ -11,9 +12,8 @@ const label_columns = 24
 pub fn choose_format(edit app: App) {
   ui.dialog("format", "Add a pitch", width: :fixed(36), () => {
     for index, format in Format.all {
-      key = Char('1' + u8(index))
-      ui.label("{key}  {format.title.pad_end(13)} {format.length} x {format.width} m")
-      if ui.is_pressed(:char(key)) { app.start_pitch(format) }
+      ui.label("{index + 1}  {format.title.pad_end(13)} {format.length} x {format.width} m")
+      if keys.is_digit_pressed(index + 1) { app.start_pitch(format) }
     }
 
     footer(edit app)

@@ -15,14 +15,15 @@ pub fn Square.damage(self) -> Percent {
   if self is :grass(damage) { damage } else { 0 }
 }
 
+// Copies of a field share the rows that are the same, which keeps the history for undo small.
 pub type Field {
   pub readonly width: Side,
   pub readonly height: Side,
-  pub readonly rows: List<List<Square>>,
-} where rows.size == height and every row in rows { row.size == width }
+  pub readonly rows: List<Frozen<List<Square>>>,
+} where rows.size == height and every row in rows { row.value.size == width }
 
 pub fn Field.new(width: Side, height: Side) -> Field {
-  Field { width, height, rows: List.filled(height, List.filled(width, Square.grass(0))) }
+  Field { width, height, rows: List.filled(height, Frozen.of(List.filled(width, Square.grass(0)))) }
 }
 
 pub fn Field.bounds(self) -> Rect { Rect { left: 0, top: 0, right: @width, bottom: @height } }
@@ -30,13 +31,13 @@ pub fn Field.bounds(self) -> Rect { Rect { left: 0, top: 0, right: @width, botto
 pub fn Field.at(self, x: Int, y: Int) -> Square {
   require @bounds().has(x, y)
 
-  @rows[y][x]
+  @rows[y].value[x]
 }
 
 pub fn Field.set(edit self, x: Int, y: Int, square: Square) {
   require @bounds().has(x, y)
 
-  @rows[y][x] = square
+  @rows[y].edit_value(row => row[x] = square)
 }
 
 pub table Obstacle | title: Str {
@@ -51,7 +52,7 @@ pub spec fn Field.is_all_turf(self, area: Rect) -> Bool {
     and 0 <= area.top
     and area.bottom <= @height
     and every y in area.top..area.bottom {
-      every x in area.left..area.right { @rows[y][x].is_turf() }
+      every x in area.left..area.right { @rows[y].value[x].is_turf() }
     }
 }
 
@@ -61,7 +62,7 @@ pub fn Field.obstacle_in(self, area: Rect) -> Obstacle? {
   if area.intersection(@bounds()) != area { return :boundary }
   for y in area.top..area.bottom {
     for x in area.left..area.right {
-      match @rows[y][x] {
+      match @rows[y].value[x] {
         :fence => return :fence
         :path => return :path
         :grass(_) | :new_turf => {}

@@ -1,6 +1,7 @@
 // Draws the field from above. Everything has a mark of its own as well as a colour, so the map can
 // be read on a terminal that has no colours.
 import extra/tui { Color, Frame, Run, Style }
+import ./brush { Brush }
 import ./field { Field }
 import ./geometry { Point, Rect }
 import ./pitch { Pitch }
@@ -46,6 +47,7 @@ pub data Scene {
   zoom: Zoom = :whole_field,
   selected: Size? = none,
   is_misplaced: Bool = false,  // whether the selected pitch can't stay where it is
+  brush: Brush? = none,
 }
 
 // A scene that has been fitted to a frame.
@@ -87,9 +89,11 @@ fn Picture.shade_of_cell(self, column: Int, row: Int) -> Shade {
 }
 
 pub fn draw(edit frame: Frame, scene: Scene) {
+  // While damage is being drawn, this season's wear would hide it.
+  in_play = if scene.brush is none { scene.pitches } else { [] }
   picture = Picture {
     field: scene.field,
-    wear: wear.forecast(scene.field, scene.pitches, scene.rates),
+    wear: wear.forecast(scene.field, in_play, scene.rates),
     wear_limit: wear.limit(scene.rates),
     view: Viewport.new(scene.field.bounds(), (frame.columns, frame.rows), scene.zoom, scene.focus),
     screen: Rect { left: 0, top: 0, right: frame.columns, bottom: frame.rows },
@@ -101,6 +105,8 @@ pub fn draw(edit frame: Frame, scene: Scene) {
     pen: Pen = if scene.is_misplaced { :misplaced } else { :selected }
     picture.draw_pitch(edit frame, scene.pitches[index], pen)
   }
+
+  if scene.brush is some(brush) { picture.draw_brush(edit frame, brush) }
 }
 
 fn Picture.draw_ground(self, edit frame: Frame) {
@@ -111,6 +117,18 @@ fn Picture.draw_ground(self, edit frame: Frame) {
       frame.put(column, row, shade.mark, shade.style())
     }
   }
+}
+
+fn Picture.draw_brush(self, edit frame: Frame, brush: Brush) {
+  style = Style { color: :numbered(16), background: :numbered(51) }
+  for area in brush.stroke() {
+    cells = @view.cells_of(area).intersection(@screen)
+    for row in cells.top..cells.bottom {
+      for column in cells.left..cells.right { frame.put(column, row, "+", style) }
+    }
+  }
+
+  frame.put(@view.column_of(brush.cursor.x), @view.row_of(brush.cursor.y), "@", style)
 }
 
 // `box` is a box of three rows by three columns.

@@ -28,3 +28,9 @@ pub fn pressed_step() -> Point? {
 
   step
 }
+
+pub fn is_digit_pressed(digit: Int) -> Bool {
+  require 0 <= digit <= 9
+
+  ui.is_pressed(:char(Char('0' + u8(digit))))
+}

@@ -96,7 +96,7 @@ pub proof fn nobody_runs_into_a_fence_or_path(
   require is_safe(field, pitches), i < pitches.size, is_within(pitches[i], pitches[i].margin, x, y)
 
   claim 0 <= x < field.width and 0 <= y < field.height
-  claim field.rows[y][x] is not :fence and field.rows[y][x] is not :path
+  claim field.rows[y].value[x] is not :fence and field.rows[y].value[x] is not :path
 }
 
 pub proof fn nobody_runs_into_another_game(

@@ -3,6 +3,8 @@ import extra/term_ui as ui
 import extra/tui { Style }
 import ./bill { Bill, money_text }
 import ./booking
+import ./brush { Brush, box_between }
+import ./field { Field }
 import ./pitch { Pitch }
 
 pub fn heading(title: Str) { ui.label(title, style: Style { bold: true }) }
@@ -39,5 +41,36 @@ pub fn show_pitch(pitches: [Pitch], index: Size) {
         booking.list_text(pitch.bookings).replace(", ", "\n")
       }
     )
+  })
+}
+
+const paint_keys = """
+  f    fence
+  p    path
+  g    fresh grass
+  0-9  0 to 90% worn
+  w    worn out
+  n    new last summer
+  """
+
+pub fn show_brush(brush: Brush, field: Field) {
+  ui.column(height: :fixed(3), () => {
+    heading("{brush.cursor.x} m east, {brush.cursor.y} m south")
+    ui.label(match field.at(brush.cursor.x, brush.cursor.y) {
+      :grass(damage) => "Grass, {damage}% worn"
+      :new_turf => "New turf"
+      :fence => "Fence"
+      :path => "Path"
+    })
+
+    if brush.mark is some(mark) {
+      box = box_between(mark.at, brush.cursor)
+      ui.label("A {mark.shape.name}, {box.right - box.left} x {box.bottom - box.top} m")
+    }
+  })
+
+  ui.column(() => {
+    heading("Paint it as")
+    ui.text(paint_keys)
   })
 }

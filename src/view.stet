@@ -29,6 +29,7 @@ pub fn show(edit app: App) {
   match app.mode {
     :browsing => browsing_keys(edit app)
     :moving(_) => moving_keys(edit app)
+    :drawing(_) => drawing_keys(edit app)
     :choosing_format => dialogs.choose_format(edit app)
     :editing_pitch(_) => dialogs.pitch_form(edit app)
   }
@@ -45,14 +46,16 @@ fn title_bar(app: App) {
 fn draw_map(edit frame: tui.Frame, app: App) {
   (pitches, selected) = app.shown_pitches()
   area = if selected is some(index) { pitches[index].area() } else { app.plan.field.bounds() }
+  brush = if app.mode is :drawing(held) { some(held) } else { none }
   scene = Scene {
     field: app.plan.field,
     pitches,
     rates: app.plan.rates,
-    focus: area.centre(),
+    focus: brush?.cursor else area.centre(),
     zoom: app.zoom,
     selected,
     is_misplaced: misplacement(app) is not none,
+    brush,
   }
 
   field_map.draw(edit frame, scene)
@@ -74,7 +77,9 @@ fn show_sidebar(app: App) {
   }
 
   sidebar.show_bill(app.plan.bill_for(pitches), before)
-  if selected is some(index) {
+  if app.mode is :drawing(brush) {
+    sidebar.show_brush(brush, app.plan.field)
+  } else if selected is some(index) {
     sidebar.show_pitch(pitches, index)
   } else {
     ui.text("There are no pitches yet. Press a to add one.")
@@ -93,6 +98,7 @@ fn browsing_keys(edit app: App) {
   if keys.pressed_step() is some(step) { app.move_pitch(step) }
   if ui.is_pressed(:char('a'), help: "add") { app.mode = :choosing_format }
   if ui.is_pressed(:char('e'), help: "edit") { app.edit_pitch() }
+  if ui.is_pressed(:char('d'), help: "draw") { app.start_drawing() }
   if ui.is_pressed(:tab, help: "next") { app.select_next(1) }
   if ui.is_pressed(:tab, mods: :shift) { app.select_next(-1) }
   if ui.is_pressed(:char('t')) { app.turn_pitch() }
@@ -106,4 +112,26 @@ fn moving_keys(edit app: App) {
   if ui.is_pressed(:enter, help: "put it down") { app.put_down() }
   if ui.is_pressed(:escape, help: "cancel") { app.mode = :browsing }
   if ui.is_pressed(:char('t'), help: "turn") { app.turn_pitch() }
+}
+
+fn drawing_keys(edit app: App) {
+  if ui.is_pressed(:char('f')) { app.paint(:ground(:fence)) }
+  if ui.is_pressed(:char('p')) { app.paint(:ground(:path)) }
+  if ui.is_pressed(:char('g')) { app.paint(:ground(:grass(0))) }
+  if ui.is_pressed(:char('w')) { app.paint(:condition(:grass(100))) }
+  if ui.is_pressed(:char('n')) { app.paint(:condition(:new_turf)) }
+  for digit in 0..=9 {
+    if keys.is_digit_pressed(digit) { app.paint(:condition(:grass(10 * digit))) }
+  }
+
+  if edit app.mode is :drawing(brush) {
+    if keys.pressed_step() is some(step) { brush.move(step, app.plan.field) }
+    if ui.is_pressed(:char(' '), help: "start a line") { brush.start(:line) }
+    if ui.is_pressed(:char('b'), help: "start a box") { brush.start(:box) }
+    if brush.mark is not none {
+      if ui.is_pressed(:escape, help: "cancel") { brush.mark = none }
+    } else if ui.is_pressed(:escape, help: "done") {
+      app.mode = :browsing
+    }
+  }
 }

@@ -9,7 +9,7 @@ pub fn limit(rates: Rates) -> Int { rates.turf_life * 60 * 100 }
 
 // Last season's damage, plus the wear from every pitch that covers the square.
 pub spec fn total_at(field: Field, pitches: [Pitch], rates: Rates, x: Int, y: Int) -> Int {
-  field.rows[y][x].damage() * rates.turf_life * 60
+  field.rows[y].value[x].damage() * rates.turf_life * 60
     + pitches.sum(pitch => from_pitch(pitch, rates, x, y))
 }
 
@@ -42,7 +42,7 @@ pub fn forecast_row(field: Field, pitches: [Pitch], rates: Rates, y: Size) -> Li
   claim result.size == field.width
   claim every x in 0..field.width { result[x] == total_at(field, pitches, rates, x, y) }
 
-  var row = field.rows[y].map(square => square.damage() * rates.turf_life * 60)
+  var row = field.rows[y].value.map(square => square.damage() * rates.turf_life * 60)
   for done, pitch in pitches {
     invariant row.size == field.width
     invariant every x in 0..field.width { row[x] == total_at(field, pitches[..done], rates, x, y) }

@@ -1,0 +1,46 @@
+import ./geometry { Metres }
+import ./samples { junior, plan_of }
+import ./screens { after_keys, escape }
+
+test "a line joins its ends with no gap" (x0: Metres, y0: Metres, x1: Metres, y1: Metres) {
+  (from, to) = (Point { x: x0, y: y0 }, Point { x: x1, y: y1 })
+  line = line_between(from, to)
+  expect line.first() == from and line.last() == to
+  for i in 1..line.size {
+    expect max((line[i].x - line[i - 1].x).abs(), (line[i].y - line[i - 1].y).abs()) == 1
+  }
+}
+
+// The cursor starts in the middle of the field, at (50, 30).
+test "a box and a line are drawn from the mark to the cursor" {
+  field = after_keys(plan_of([]), "dbhhkpL lljjf").app.plan.field
+  var expected = Field.new(100, 60)
+  for y in 29..=30 {
+    for x in 48..=50 { expected.set(x, y, :path) }
+  }
+
+  for step in 0..=2 { expected.set(58 + step, 29 + step, :fence) }
+  expect field == expected
+}
+
+test "damage is swept over a fence, and only grass removes it" {
+  field = after_keys(plan_of([]), "dfhbll7").app.plan.field
+  expect [49, 50, 51].map(x => field.at(x, 30)) == [:grass(70), :fence, :grass(70)]
+  expect after_keys(plan_of([]), "dfg").app.plan == plan_of([])
+}
+
+test "the cursor stops at the edge of the field" {
+  expect after_keys(plan_of([]), "dLLLLLLKKKKw").app.plan.field.at(99, 0) == :grass(100)
+}
+
+test "a fence through a margin is refused whole" {
+  plan = plan_of([junior(3, 3)])
+  outcome = after_keys(plan, "d Hf")
+  expect outcome.app.plan == plan
+  expect outcome.screen.contains("Layout 1: Minis or its margin would cross a fence.")
+}
+
+test "Esc drops the mark, and then leaves the drawing" {
+  expect after_keys(plan_of([]), "db{escape}").app.mode is :drawing(Brush { mark: none, .. })
+  expect after_keys(plan_of([]), "db{escape}{escape}").app.mode is :browsing
+}
