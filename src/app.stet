@@ -1,11 +1,13 @@
 // The state of the interface, and what the user can do to it. Nothing here knows about the screen
 // or the disk.
+import ./bill { money_text }
 import ./brush { Brush, Paint }
 import ./geometry { Point }
 import ./pitch { Format, Pitch }
 import ./pitch_form { PitchForm }
 import ./placement
 import ./plan { Plan, with_pitch }
+import ./shifts { Suggestion }
 import ./viewport { Zoom }
 
 pub type Mode =
@@ -14,6 +16,7 @@ pub type Mode =
   | choosing_format
   | editing_pitch(PitchForm)
   | drawing(Brush)
+  | choosing_shift(List<Suggestion>)
 
 // A pitch that has been picked up. It isn't in the plan until it's put down, so it can be carried
 // over a path or another pitch.
@@ -141,4 +144,19 @@ pub fn App.paint(edit self, paint: Paint) {
   changed.set_field(field) catch refusal { return @warn(refusal.message()) }
   @mode = :drawing(Brush { cursor: brush.cursor })
   @commit(changed)
+}
+
+pub fn App.suggest_shifts(edit self) { @mode = :choosing_shift(shifts.suggest(@plan)) }
+
+pub fn App.accept(edit self, suggestion: Suggestion) {
+  var changed = @plan
+  shifts.apply(edit changed, suggestion) catch _ { panic("a suggested shift is always allowed") }
+  @selected = suggestion.shift.index
+  @commit(changed)
+  @suggest_shifts()
+
+  name = @plan.pitches()[@selected].name
+  @notice = :news(
+    "{name} has moved {suggestion.shift.text()}, which saves {money_text(suggestion.saving)}."
+  )
 }

@@ -1,10 +1,13 @@
 // The boxes that open over the map.
+import unicode
 import extra/term_ui as ui
 import extra/tui { Style }
 import ./app { App }
+import ./bill { money_text }
 import ./keys
 import ./pattern { Pattern }
 import ./pitch { Format }
+import ./shifts { Suggestion }
 
 const dialog_columns = 66
 const label_columns = 24
@@ -16,6 +19,33 @@ pub fn choose_format(edit app: App) {
       if keys.is_digit_pressed(index + 1) { app.start_pitch(format) }
     }
 
+    footer(edit app)
+  })
+}
+
+pub fn choose_shift(edit app: App, suggestions: [Suggestion]) {
+  ui.dialog("shifts", "Suggested shifts", width: :fixed(dialog_columns), () => {
+    ui.text(
+      if suggestions.is_empty() {
+        "No shift of up to {shifts.reach} m each way lowers the bill."
+      } else {
+        "Press a number to make that shift."
+      }
+    )
+
+    var rows = List<List<Text>>()
+    for index, suggestion in suggestions {
+      name = tui.truncate(app.plan.pitches()[suggestion.shift.index].name, 20)
+      rows.push([
+        "{index + 1}",
+        name,
+        suggestion.shift.text(),
+        "saves {money_text(suggestion.saving)}",
+      ])
+      if keys.is_digit_pressed(index + 1) { app.accept(suggestion) }
+    }
+
+    for line in unicode.format_table(rows, []).lines() { ui.label(line) }
     footer(edit app)
   })
 }
@@ -65,7 +95,7 @@ fn neighbour(pattern: Pattern, step: Int) -> Pattern {
 }
 
 fn footer(edit app: App) {
-  if ui.is_pressed(:escape, help: "cancel") { app.mode = :browsing }
+  if ui.is_pressed(:escape, help: "close") { app.mode = :browsing }
   ui.label("")
   ui.key_help()
 }

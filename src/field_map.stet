@@ -155,7 +155,7 @@ fn Picture.draw_pitch(self, edit frame: Frame, pitch: Pitch, pen: Pen) {
     }
   }
 
-  room = cells.right - cells.left - 2
+  room = cells.width() - 2
   if room > 0 {
     label = Style { color: :numbered(16), background: pen.color }
     frame.put(cells.left + 1, cells.top, tui.truncate(pitch.name, room), label)

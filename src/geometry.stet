@@ -12,6 +12,10 @@ pub data Point { x: Int, y: Int }
 // The squares from `left` and `top` up to, but not including, `right` and `bottom`.
 pub data Rect { left: Int, top: Int, right: Int, bottom: Int }
 
+pub fn Rect.width(self) -> Int { @right - @left }
+
+pub fn Rect.height(self) -> Int { @bottom - @top }
+
 pub fn Rect.has(self, x: Int, y: Int) -> Bool { @left <= x < @right and @top <= y < @bottom }
 
 pub fn Rect.is_empty(self) -> Bool { @left >= @right or @top >= @bottom }

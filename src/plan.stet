@@ -32,6 +32,8 @@ pub fn Plan.layout(self) -> read Layout { @layouts[@current] }
 
 pub fn Plan.pitches(self) -> [Pitch] { @layouts[@current].pitches }
 
+pub fn Plan.bill(self) -> Bill { @bill_for(@pitches()) }
+
 pub fn Plan.bill_for(self, pitches: [Pitch]) -> Bill { bill.estimate(@field, pitches, @rates) }
 
 pub fn Plan.conflict(self, index: Size, pitch: Pitch) -> Conflict? {

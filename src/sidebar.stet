@@ -65,7 +65,7 @@ pub fn show_brush(brush: Brush, field: Field) {
 
     if brush.mark is some(mark) {
       box = box_between(mark.at, brush.cursor)
-      ui.label("A {mark.shape.name}, {box.right - box.left} x {box.bottom - box.top} m")
+      ui.label("A {mark.shape.name}, {box.width()} x {box.height()} m")
     }
   })
 

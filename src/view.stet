@@ -30,6 +30,7 @@ pub fn show(edit app: App) {
     :browsing => browsing_keys(edit app)
     :moving(_) => moving_keys(edit app)
     :drawing(_) => drawing_keys(edit app)
+    :choosing_shift(suggestions) => dialogs.choose_shift(edit app, suggestions)
     :choosing_format => dialogs.choose_format(edit app)
     :editing_pitch(_) => dialogs.pitch_form(edit app)
   }
@@ -70,11 +71,7 @@ fn misplacement(app: App) -> Notice? {
 
 fn show_sidebar(app: App) {
   (pitches, selected) = app.shown_pitches()
-  before = if pitches == app.plan.pitches() {
-    none
-  } else {
-    some(app.plan.bill_for(app.plan.pitches()))
-  }
+  before = if pitches == app.plan.pitches() { none } else { some(app.plan.bill()) }
 
   sidebar.show_bill(app.plan.bill_for(pitches), before)
   if app.mode is :drawing(brush) {
@@ -99,6 +96,7 @@ fn browsing_keys(edit app: App) {
   if ui.is_pressed(:char('a'), help: "add") { app.mode = :choosing_format }
   if ui.is_pressed(:char('e'), help: "edit") { app.edit_pitch() }
   if ui.is_pressed(:char('d'), help: "draw") { app.start_drawing() }
+  if ui.is_pressed(:char('s'), help: "suggest") { app.suggest_shifts() }
   if ui.is_pressed(:tab, help: "next") { app.select_next(1) }
   if ui.is_pressed(:tab, mods: :shift) { app.select_next(-1) }
   if ui.is_pressed(:char('t')) { app.turn_pitch() }

@@ -60,8 +60,18 @@ fn add_to_row(edit row: List<Int>, y: Int, pitch: Pitch, rates: Rates) {
   area = pitch.area()
   if not (area.top <= y < area.bottom) { return }
 
-  minutes = rates.season_weeks * pitch.weekly_minutes()
+  minutes = season_minutes(pitch, rates)
 
   // A pitch that's being moved may hang over the edge of the field.
   for x in area.left..min(area.right, row.size) { row[x] += minutes * intensity(pitch, x, y) }
 }
+
+// Returns the wear from one pitch alone, in rows from its own north-west corner.
+pub fn footprint(pitch: Pitch, rates: Rates) -> List<List<Int>> {
+  (area, minutes) = (pitch.area(), season_minutes(pitch, rates))
+  List.filled_by(area.height(), y => {
+    List.filled_by(area.width(), x => minutes * intensity(pitch, area.left + x, area.top + y))
+  })
+}
+
+fn season_minutes(pitch: Pitch, rates: Rates) -> Int { rates.season_weeks * pitch.weekly_minutes() }

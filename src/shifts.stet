@@ -1,0 +1,145 @@
+// Finds small moves of one pitch that make the current layout cheaper.
+import ./bill { worn_squares }
+import ./pitch { Pitch }
+import ./placement { fits }
+import ./plan { Plan, with_pitch }
+import ./rates { Money }
+import ./wear
+
+// How far a pitch may be shifted each way, in metres.
+pub const reach = 5
+
+// Each suggestion is chosen by a digit.
+const max_suggestions = 9
+
+type Offset = Int where -reach <= it <= reach
+
+pub data Shift { index: Size, east: Offset, south: Offset }
+
+pub data Suggestion { shift: Shift, saving: Money }
+
+fn Shift.moved_pitch(self, plan: Plan) -> Pitch? {
+  pitch = try plan.pitches().get(@index)
+  (x, y) = (pitch.x + @east, pitch.y + @south)
+  if plan.field.bounds().has(x, y) { Pitch { ..pitch, x, y } } else { none }
+}
+
+pub fn Shift.text(self) -> Text {
+  var parts = List<Text>()
+  if @east != 0 {
+    parts.push("{@east.abs()} m {if @east > 0 { "east" } else { "west" }}")
+  }
+
+  if @south != 0 {
+    parts.push("{@south.abs()} m {if @south > 0 { "south" } else { "north" }}")
+  }
+
+  parts.join(", ")
+}
+
+// The shift is allowed, and the bill falls by just the saving.
+spec fn Suggestion.is_sound(self, plan: Plan) -> Bool {
+  pitch = @shift.moved_pitch(plan) else return false
+  before = worn_squares(plan.field, plan.pitches(), plan.rates)
+  after = worn_squares(plan.field, with_pitch(plan.pitches(), @shift.index, pitch), plan.rates)
+  fits(plan.field, plan.pitches(), @shift.index, pitch)
+    and after < before
+    and @saving.units == plan.rates.turf_price.units * (before - after)
+}
+
+// Returns the best shift for each pitch that has one, with the largest saving first. They're
+// alternatives: after one is made, the others have to be worked out again.
+pub fn suggest(plan: Plan) -> List<Suggestion> {
+  claim every suggestion in result { suggestion.is_sound(plan) }
+
+  var suggestions = List<Suggestion>()
+  for shift in propose(plan).first_items(max_suggestions) {
+    if price(plan, shift) is some(suggestion) { suggestions.push(suggestion) }
+  }
+
+  suggestions
+}
+
+pub fn apply(edit plan: Plan, suggestion: Suggestion) {
+  claim if suggestion.is_sound(old plan) {
+    succeeds
+      and plan.bill().cost < (old plan).bill().cost
+      and plan.bill().cost == (old plan).bill().cost - suggestion.saving
+  }
+
+  pitch = suggestion.shift.moved_pitch(plan) else panic("the suggestion was made for this plan")
+  plan.place(suggestion.shift.index, pitch)
+}
+
+// The search only looks at the squares under one pitch. What the user is told comes from the same
+// estimate as the bill.
+fn price(plan: Plan, shift: Shift) -> Suggestion? {
+  claim if result is some(suggestion) { suggestion.is_sound(plan) }
+
+  pitch = try shift.moved_pitch(plan)
+  if plan.conflict(shift.index, pitch) is not none { return none }
+  saving = plan.bill().cost - plan.bill_for(with_pitch(plan.pitches(), shift.index, pitch)).cost
+  if saving > 0 { Suggestion { shift, saving } } else { none }
+}
+
+data Proposal { shift: Shift, squares_saved: Int }
+
+fn propose(plan: Plan) -> List<Shift> {
+  var total = wear.forecast(plan.field, plan.pitches(), plan.rates)
+  var proposals = List<Proposal>()
+  for index, pitch in plan.pitches() {
+    footprint = wear.footprint(pitch, plan.rates)
+    add_footprint(edit total, footprint, pitch, -1)
+    if best_shift(plan, index, footprint, total) is some(proposal) { proposals.push(proposal) }
+    add_footprint(edit total, footprint, pitch, 1)
+  }
+
+  proposals.sorted_by(proposal => -proposal.squares_saved).map(proposal => proposal.shift)
+}
+
+fn add_footprint(edit total: List<List<Int>>, footprint: [List<Int>], pitch: Pitch, times: Int) {
+  for y, row in footprint {
+    for x, amount in row { total[pitch.y + y][pitch.x + x] += times * amount }
+  }
+}
+
+// `other_wear` is the forecast without this pitch. Of two shifts that save as much, the shorter
+// wins.
+fn best_shift(
+  plan: Plan,
+  index: Size,
+  footprint: [List<Int>],
+  other_wear: [List<Int>],
+) -> Proposal? {
+  limit = wear.limit(plan.rates)
+  before = squares_lost(plan.pitches()[index], footprint, other_wear, limit)
+  var proposals = List<Proposal>()
+  for south in -reach..=reach {
+    for east in -reach..=reach {
+      shift = Shift { index, east, south }
+      pitch = shift.moved_pitch(plan) else continue
+      if plan.conflict(index, pitch) is not none { continue }
+      after = squares_lost(pitch, footprint, other_wear, limit)
+      if after < before {
+        proposals.push(Proposal { shift, squares_saved: before - after })
+      }
+    }
+  }
+
+  proposals.min_by(
+    proposal => (-proposal.squares_saved, proposal.shift.east.pow(2) + proposal.shift.south.pow(2))
+  )
+}
+
+// Counts the squares that would last the season if it weren't for this pitch.
+fn squares_lost(pitch: Pitch, footprint: [List<Int>], other_wear: [List<Int>], limit: Int) -> Int {
+  var lost = 0
+  for y, row in footprint {
+    beneath = other_wear[pitch.y + y][pitch.x..]
+    for x, amount in row {
+      if beneath[x] < limit <= beneath[x] + amount { lost += 1 }
+    }
+  }
+
+  lost
+}

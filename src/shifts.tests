@@ -1,0 +1,87 @@
+import ./field { Field, Percent }
+import ./pattern { Pattern }
+import ./pitch { Direction }
+import ./samples { junior, plan_of }
+import ./screens { after_keys }
+
+fn shared_goalmouths() -> Plan {
+  plan_of([junior(10, 10, "Sat 10-13"), junior(10, 10, "Sun 10-13")])
+}
+
+test "pitches that share their goalmouths are moved apart, for the saving that's shown" {
+  plan = shared_goalmouths()
+  best = suggest(plan)[0]
+  expect after_keys(plan, "s").screen.contains("{best.shift.text()}  saves {best.saving}")
+  expect after_keys(plan, "s1").app.plan.bill().cost == plan.bill().cost - best.saving
+}
+
+test "after one suggestion is taken, the rest are worked out again" {
+  app = after_keys(shared_goalmouths(), "s1").app
+  expect app.mode == :choosing_shift(suggest(app.plan))
+}
+
+test "a move that costs the same isn't suggested" {
+  plan = each(plan_of([]), plan_of([junior(10, 10, "Sat 10-16")]))
+  expect suggest(plan).is_empty()
+  expect after_keys(plan, "s1").screen.contains("No shift of up to 5 m")
+}
+
+test "no more is suggested than there are digits to choose with" {
+  plan = plan_of(List.filled_by(10, hour => junior(10, 10, "Sat {hour}-{hour}:30")))
+  expect suggest(plan).size == 9
+}
+
+type Spot = Int where 0 <= it < 16
+data SmallPitch { x: Spot, y: Spot, direction: Direction, pattern: Pattern, is_on_sunday: Bool }
+
+fn small_plan(pitches: [SmallPitch], damage: [(Spot, Spot, Percent)], post: (Spot, Spot)) -> Plan {
+  var field = Field.new(26, 26)
+  for (x, y, percent) in damage { field.set(x + 5, y + 5, :grass(percent)) }
+  field.set(post.0, post.1, :fence)
+
+  var plan = Plan.new(field)
+  for small in pitches {
+    pitch = Pitch {
+      ..junior(
+        small.x + 1,
+        small.y + 1,
+        if small.is_on_sunday { "Sun 10-19" } else { "Sat 10-15" },
+      ),
+      length: 12,
+      width: 8,
+      margin: 1,
+      direction: small.direction,
+      pattern: small.pattern,
+    }
+
+    if plan.conflict(plan.pitches().size, pitch) is none { plan.place(plan.pitches().size, pitch) }
+  }
+
+  plan
+}
+
+// Makes every move of one pitch, and prices the whole field each time.
+fn best_saving_by_trial(plan: Plan, index: Size) -> Money {
+  pitch = plan.pitches()[index]
+  var cheapest = plan.bill().cost
+  for y in max(pitch.y - 5, 0)..=pitch.y + 5 {
+    for x in max(pitch.x - 5, 0)..=pitch.x + 5 {
+      var trial = plan
+      trial.place(index, Pitch { ..pitch, x, y }) catch _ { continue }
+      cheapest = min(cheapest, trial.bill().cost)
+    }
+  }
+
+  plan.bill().cost - cheapest
+}
+
+test "the suggestions save as much as trying every move does" (
+  pitches: [SmallPitch; 3],
+  damage: [(Spot, Spot, Percent); 12],
+  post: (Spot, Spot),
+) {
+  plan = small_plan(pitches, damage, post)
+  savings = List.filled_by(plan.pitches().size, index => best_saving_by_trial(plan, index))
+  expect suggest(plan).map(suggestion => suggestion.saving)
+    == savings.filter(saving => saving > 0).sorted().reversed()
+}
