@@ -1,0 +1,51 @@
+import ./geometry { Metres }
+import ./samples { junior }
+
+const along_the_north = Posts { a: Post { x: 0, y: 0 }, b: Post { x: 60, y: 0 } }
+
+test "facing east, a corner to the south is on the right" {
+  expect along_the_north.measure(Point { x: 30, y: 40 })
+    == Measurement { from_a: 50, from_b: 50, hand: :right, is_shallow: false }
+  reversed = Posts { a: along_the_north.b, b: along_the_north.a }
+  expect reversed.measure(Point { x: 2, y: 3 })
+    == Measurement { from_a: 58.08, from_b: 3.61, hand: :left, is_shallow: false }
+}
+
+test "a corner that's nearly in line with the posts is flagged" {
+  expect along_the_north.measure(Point { x: each(30, 100), y: each(0, 3) }).is_shallow
+  expect along_the_north.measure(Point { x: 30, y: 0 }).hand is :in_line
+}
+
+test "the corners are those of the lines, not the margin" {
+  pitch = Pitch { ..junior(10, 20), direction: :north_south }
+  expect Corner.all.map(corner => (corner.of(pitch).x, corner.of(pitch).y))
+    == [(10, 20), (37, 20), (37, 57), (10, 57)]
+  expect diagonal(pitch) == 45.80
+}
+
+// Does what the groundskeeper does: swings both tapes until they meet on the given side.
+fn where_tapes_meet(posts: Posts, measurement: Measurement) -> (F64, F64) {
+  (east, south) = (float(posts.b.x - posts.a.x), float(posts.b.y - posts.a.y))
+  apart = (east * east + south * south).sqrt()
+  (a, b) = (float(measurement.from_a), float(measurement.from_b))
+  ahead = (a * a - b * b + apart * apart) / (2.0 * apart)
+  rightward = (a * a - ahead * ahead).abs().sqrt()
+    * if measurement.hand is :left { -1.0 } else { 1.0 }
+  (
+    float(posts.a.x) + (ahead * east - rightward * south) / apart,
+    float(posts.a.y) + (ahead * south + rightward * east) / apart,
+  )
+}
+
+fn float(distance: Distance) -> F64 { F64(distance.units) / 100.0 }
+
+test "unless it's flagged, the tapes meet within 5 cm of the corner" (
+  posts: Posts,
+  x: Metres,
+  y: Metres,
+) {
+  measurement = posts.measure(Point { x, y })
+  if measurement.is_shallow { return }
+  (found_x, found_y) = where_tapes_meet(posts, measurement)
+  expect (found_x - F64(x)).hypot(found_y - F64(y)) < 0.05
+}
