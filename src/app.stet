@@ -7,6 +7,7 @@ import ./pitch { Format, Pitch }
 import ./pitch_form { PitchForm }
 import ./placement
 import ./plan { Plan, with_pitch }
+import ./settings_form { SettingsForm }
 import ./shifts { Suggestion }
 import ./viewport { Zoom }
 
@@ -15,6 +16,7 @@ pub type Mode =
   | moving(HeldPitch)
   | choosing_format
   | editing_pitch(PitchForm)
+  | editing_settings(SettingsForm)
   | drawing(Brush)
   | choosing_shift(List<Suggestion>)
 
@@ -131,6 +133,15 @@ pub fn App.submit_pitch(edit self) {
     @mode = :moving(HeldPitch { index, pitch })
     @put_down()
   }
+}
+
+pub fn App.edit_settings(edit self) { @mode = :editing_settings(SettingsForm.new(@plan)) }
+
+pub fn App.submit_settings(edit self) {
+  :editing_settings(form) = @mode else return
+  changed = form.applied_to(@plan) catch invalid { return @warn(invalid.message) }
+  @mode = :browsing
+  @commit(changed)
 }
 
 pub fn App.start_drawing(edit self) {

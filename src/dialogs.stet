@@ -10,7 +10,7 @@ import ./pitch { Format }
 import ./shifts { Suggestion }
 
 const dialog_columns = 66
-const label_columns = 24
+const label_columns = 27
 
 pub fn choose_format(edit app: App) {
   ui.dialog("format", "Add a pitch", width: :fixed(36), () => {
@@ -66,6 +66,25 @@ pub fn pitch_form(edit app: App) {
       input("Width (m)", edit form.width, edit is_submitted)
       input("Safety margin (m)", edit form.margin, edit is_submitted)
       if ui.is_pressed(:enter, help: "accept") or is_submitted { app.submit_pitch() }
+    }
+
+    footer(edit app)
+  })
+}
+
+pub fn settings_form(edit app: App) {
+  ui.dialog("settings", "Club settings", width: :fixed(dialog_columns), () => {
+    if edit app.mode is :editing_settings(form) {
+      var is_submitted = false
+      input("Field, west to east (m)", edit form.width, edit is_submitted)
+      input("Field, north to south (m)", edit form.height, edit is_submitted)
+      input("Post A (m east, m south)", edit form.post_a, edit is_submitted)
+      input("Post B (m east, m south)", edit form.post_b, edit is_submitted)
+      input("Price of turf (per m²)", edit form.turf_price, edit is_submitted)
+      input("Weeks in a season", edit form.season_weeks, edit is_submitted)
+      input("A goalmouth lasts (hours)", edit form.turf_life, edit is_submitted)
+      input("Summer regrowth (%)", edit form.regrowth, edit is_submitted)
+      if ui.is_pressed(:enter, help: "accept") or is_submitted { app.submit_settings() }
     }
 
     footer(edit app)

@@ -26,6 +26,16 @@ pub fn Field.new(width: Side, height: Side) -> Field {
   Field { width, height, rows: List.filled(height, Frozen.of(List.filled(width, Square.grass(0)))) }
 }
 
+// The north-west corner stays where it is, and any new ground is fresh grass.
+pub fn Field.resized(self, width: Side, height: Side) -> Field {
+  var resized = Field.new(width, height)
+  for y in 0..min(height, @height) {
+    for x in 0..min(width, @width) { resized.set(x, y, @at(x, y)) }
+  }
+
+  resized
+}
+
 pub fn Field.bounds(self) -> Rect { Rect { left: 0, top: 0, right: @width, bottom: @height } }
 
 pub fn Field.at(self, x: Int, y: Int) -> Square {

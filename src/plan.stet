@@ -5,6 +5,7 @@ import ./field { Field }
 import ./pitch { Name, Pitch }
 import ./placement { Conflict, fits, is_safe }
 import ./rates { Rates }
+import ./tape { Post, Posts }
 
 pub data Layout { name: Name, pitches: List<Pitch> }
 
@@ -13,6 +14,7 @@ pub type Plan {
   pub readonly layouts: List<Layout>,
   pub readonly current: Size,
   pub rates: Rates,
+  pub posts: Posts,
 } where current < layouts.size
   claim are_safe(@field, @layouts)
 
@@ -25,7 +27,18 @@ pub data Refusal { layout: Text, pitch: Text, conflict: Conflict }
 pub fn Refusal.message(self) -> Text { "{@layout}: {@conflict.message(@pitch)}" }
 
 pub fn Plan.new(take field: Field) -> Plan {
-  Plan { field, layouts: [Layout { name: "Layout 1", pitches: [] }], current: 0, rates: Rates {} }
+  posts = Posts {
+    a: Post { x: 0, y: 0 },
+    b: Post { x: tape.Distance.units(100 * field.width), y: 0 },
+  }
+
+  Plan {
+    field,
+    layouts: [Layout { name: "Layout 1", pitches: [] }],
+    current: 0,
+    rates: Rates {},
+    posts,
+  }
 }
 
 pub fn Plan.layout(self) -> read Layout { @layouts[@current] }

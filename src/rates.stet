@@ -1,10 +1,13 @@
 // The figures that turn hours of play into a bill.
 import ./field { Percent }
 
+pub const max_weeks = 52
+pub const max_hours = 10_000
+
 pub type Money = Decimal(2)
 pub type Price = Money where 0.01 <= it <= 1_000_000
-pub type Weeks = Int where 1 <= it <= 52
-pub type Hours = Int where 1 <= it <= 10_000
+pub type Weeks = Int where 1 <= it <= max_weeks
+pub type Hours = Int where 1 <= it <= max_hours
 
 pub data Rates {
   turf_price: Price = 12.50,  // for one square, laid

@@ -31,6 +31,7 @@ pub fn show(edit app: App) {
     :moving(_) => moving_keys(edit app)
     :drawing(_) => drawing_keys(edit app)
     :choosing_shift(suggestions) => dialogs.choose_shift(edit app, suggestions)
+    :editing_settings(_) => dialogs.settings_form(edit app)
     :choosing_format => dialogs.choose_format(edit app)
     :editing_pitch(_) => dialogs.pitch_form(edit app)
   }
@@ -101,6 +102,7 @@ fn browsing_keys(edit app: App) {
   if ui.is_pressed(:tab, mods: :shift) { app.select_next(-1) }
   if ui.is_pressed(:char('t')) { app.turn_pitch() }
   if ui.is_pressed(:char('x')) { app.remove_pitch() }
+  if ui.is_pressed(:char('c')) { app.edit_settings() }
   if ui.is_pressed(:char('u')) { app.undo() }
   if ui.is_pressed(:char('q'), help: "quit") { ui.quit() }
 }

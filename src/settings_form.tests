@@ -1,0 +1,36 @@
+import ./samples { junior, plan_of }
+import ./screens { after_keys, clear }
+
+test "each setting goes to its place in the plan" {
+  typed = ["120", "50", "-1.5, 0", "80,62.25", "9.9", "26", "90", "25"]
+  plan = after_keys(plan_of([]), "c{clear}{typed.join("\t{clear}")}\r").app.plan
+  expect plan.field.width == 120 and plan.field.height == 50
+  expect plan.posts == Posts { a: Post { x: -1.5, y: 0 }, b: Post { x: 80, y: 62.25 } }
+  expect plan.rates == Rates { turf_price: 9.90, season_weeks: 26, turf_life: 90, regrowth: 25 }
+  expect SettingsForm.new(plan).applied_to(plan) == plan
+}
+
+test "a field that's resized keeps what was drawn on it" {
+  plan = after_keys(plan_of([]), "dp").app.plan
+  field =
+    SettingsForm { ..SettingsForm.new(plan), width: "51", height: "70" }.applied_to(plan).field
+  expect field.at(50, 30) == :path and field.at(50, 69) == :grass(0)
+}
+
+test "a setting that's refused changes nothing" {
+  (position, typed, message) = each(
+    (0, "42", "would cross the edge of the field"),
+    (1, "1001", "from 1 to 1000"),
+    (2, "100, 0", "in different places"),
+    (3, "1, 2, 3", "two distances"),
+    (3, "2000.01, 0", "two distances"),
+    (4, "0", "The price"),
+    (4, "1.005", "The price"),
+    (5, "53", "from 1 to 52"),
+    (6, "0", "from 1 to 10000"),
+    (7, "101", "from 0 to 100"),
+  )
+  plan = plan_of([junior(3, 3)])
+  outcome = after_keys(plan, "c{"\t".repeat(position)}{clear}{typed}\r")
+  expect outcome.screen.contains(message) and outcome.app.plan == plan
+}
