@@ -2,6 +2,7 @@
 // or the disk.
 import ./bill { money_text }
 import ./brush { Brush, Paint }
+import ./entry
 import ./geometry { Point }
 import ./pitch { Format, Pitch }
 import ./pitch_form { PitchForm }
@@ -17,6 +18,7 @@ pub type Mode =
   | choosing_format
   | editing_pitch(PitchForm)
   | editing_settings(SettingsForm)
+  | renaming_layout(Text)
   | drawing(Brush)
   | choosing_shift(List<Suggestion>)
 
@@ -133,6 +135,36 @@ pub fn App.submit_pitch(edit self) {
     @mode = :moving(HeldPitch { index, pitch })
     @put_down()
   }
+}
+
+// This only changes which layout is shown, so it isn't a step to undo.
+pub fn App.switch_layout(edit self, step: Int) {
+  @plan.switch_layout(step)
+  @mend_selection()
+}
+
+pub fn App.copy_layout(edit self) {
+  var changed = @plan
+  changed.copy_layout()
+  @notice =
+    :news("{changed.layout().name} is a copy of {@plan.layout().name}. Press [ or ] to switch.")
+  @commit(changed)
+}
+
+pub fn App.remove_layout(edit self) {
+  if @plan.layouts.size == 1 { return @warn("The only layout can't be removed.") }
+  @notice = :news("{@plan.layout().name} is removed. Press u to undo.")
+  var changed = @plan
+  changed.remove_layout()
+  @commit(changed)
+}
+
+pub fn App.submit_layout_name(edit self) {
+  :renaming_layout(typed) = @mode else return
+  var changed = @plan
+  changed.rename_layout(entry.name(typed)) catch invalid { return @warn(invalid.message) }
+  @mode = :browsing
+  @commit(changed)
 }
 
 pub fn App.edit_settings(edit self) { @mode = :editing_settings(SettingsForm.new(@plan)) }

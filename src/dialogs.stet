@@ -91,6 +91,18 @@ pub fn settings_form(edit app: App) {
   })
 }
 
+pub fn rename_layout(edit app: App) {
+  ui.dialog("rename", "Layout", width: :fixed(dialog_columns), () => {
+    if edit app.mode is :renaming_layout(typed) {
+      var is_submitted = false
+      input("Name", edit typed, edit is_submitted)
+      if ui.is_pressed(:enter, help: "accept") or is_submitted { app.submit_layout_name() }
+    }
+
+    footer(edit app)
+  })
+}
+
 fn input(title: Str, edit value: Text, edit is_submitted: Bool, placeholder: Str = "") {
   ui.row(() => {
     ui.label(title, width: :fixed(label_columns))

@@ -87,6 +87,27 @@ pub fn Plan.remove_pitch(edit self, index: Size) {
   @layouts[@current].pitches.remove(index)
 }
 
+pub fn Plan.switch_layout(edit self, step: Int) {
+  @current = (@current + step).floor_mod(@layouts.size)
+}
+
+// Adds a copy of the current layout, and switches to it.
+pub fn Plan.copy_layout(edit self) {
+  var number = @layouts.size + 1
+  while @layouts.any(layout => layout.name == "Layout {number}") { number += 1 }
+  @layouts.push(Layout { name: "Layout {number}", pitches: @pitches() })
+  @current = @layouts.size - 1
+}
+
+pub fn Plan.rename_layout(edit self, name: Name) { @layouts[@current].name = name }
+
+pub fn Plan.remove_layout(edit self) {
+  require @layouts.size > 1
+
+  removed = replace(edit @current, max(@current - 1, 0))
+  @layouts.remove(removed)
+}
+
 // The layouts share the field, so it has to suit all of them.
 pub fn Plan.set_field(edit self, take field: Field) {
   claim succeeds == are_safe(field, old @layouts)

@@ -5,6 +5,7 @@ import ./app { App, Notice }
 import ./dialogs
 import ./field_map { Scene }
 import ./keys
+import ./plan { Plan }
 import ./sidebar
 
 const sidebar_columns = 25
@@ -16,7 +17,7 @@ pub fn show(edit app: App) {
     false
   })
 
-  title_bar(app)
+  title_bar(app.plan)
   ui.row(height: :fill, gap: 1, () => {
     ui.canvas((edit frame) => draw_map(edit frame, app))
     ui.column(width: :fixed(sidebar_columns), gap: 1, () => show_sidebar(app))
@@ -32,6 +33,7 @@ pub fn show(edit app: App) {
     :drawing(_) => drawing_keys(edit app)
     :choosing_shift(suggestions) => dialogs.choose_shift(edit app, suggestions)
     :editing_settings(_) => dialogs.settings_form(edit app)
+    :renaming_layout(_) => dialogs.rename_layout(edit app)
     :choosing_format => dialogs.choose_format(edit app)
     :editing_pitch(_) => dialogs.pitch_form(edit app)
   }
@@ -39,9 +41,9 @@ pub fn show(edit app: App) {
   if ui.is_pressed(:char('z'), help: "zoom") { app.zoom = app.zoom.next }
 }
 
-fn title_bar(app: App) {
-  field = app.plan.field
-  title = " {app.plan.layout().name} · Field {field.width} x {field.height} m"
+fn title_bar(plan: Plan) {
+  layout = "{plan.layout().name} ({plan.current + 1} of {plan.layouts.size})"
+  title = " {layout} · Field {plan.field.width} x {plan.field.height} m"
   ui.row(style: Style { reverse: true }, () => ui.label(title))
 }
 
@@ -102,6 +104,11 @@ fn browsing_keys(edit app: App) {
   if ui.is_pressed(:tab, mods: :shift) { app.select_next(-1) }
   if ui.is_pressed(:char('t')) { app.turn_pitch() }
   if ui.is_pressed(:char('x')) { app.remove_pitch() }
+  if ui.is_pressed(:char('n')) { app.copy_layout() }
+  if ui.is_pressed(:char('[')) { app.switch_layout(-1) }
+  if ui.is_pressed(:char(']')) { app.switch_layout(1) }
+  if ui.is_pressed(:char('r')) { app.mode = :renaming_layout(app.plan.layout().name) }
+  if ui.is_pressed(:char('X')) { app.remove_layout() }
   if ui.is_pressed(:char('c')) { app.edit_settings() }
   if ui.is_pressed(:char('u')) { app.undo() }
   if ui.is_pressed(:char('q'), help: "quit") { ui.quit() }

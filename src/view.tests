@@ -1,5 +1,5 @@
 import ./samples { junior, plan_of }
-import ./screens { after_keys, down, escape, right, shift_right, up }
+import ./screens { after_keys, clear, down, escape, right, shift_right, up }
 
 test "the screen shows the bill and the selected pitch" {
   screen = after_keys(plan_of([junior(10, 10), junior(50, 20, "Sat 10-16")]), "\t").screen
@@ -41,4 +41,21 @@ test "changes are undone one at a time" {
   expect after_keys(plan, "l\r\txxu").app.plan.pitches() == [junior(11, 10)]
   expect after_keys(plan, "l\r\txxuuu").app.plan == plan
   expect after_keys(plan, "u").screen.contains("nothing to undo")
+}
+
+test "a copy of a layout is changed without touching the original" {
+  plan = after_keys(plan_of([junior(10, 10)]), "nL\rr{clear}Further east\r]").app.plan
+  expect plan.layouts.map(layout => layout.name) == ["Layout 1", "Further east"]
+  expect plan.pitches() == [junior(10, 10)] and plan.layouts[1].pitches == [junior(20, 10)]
+}
+
+test "any layout but the last one left can be removed, and a new one gets a free name" {
+  plan = after_keys(plan_of([]), "n[Xn").app.plan
+  expect plan.layouts.map(layout => layout.name) == ["Layout 2", "Layout 3"]
+  expect after_keys(plan, "XX").screen.contains("The only layout can't be removed.")
+}
+
+test "a path can't be drawn through a layout that isn't showing" {
+  outcome = after_keys(plan_of([junior(30, 20)]), "nxdp")
+  expect outcome.screen.contains("Layout 1: Minis or its margin would cross a path.")
 }
