@@ -21,6 +21,7 @@ pub type Mode =
   | renaming_layout(Text)
   | drawing(Brush)
   | choosing_shift(List<Suggestion>)
+  | ending_season
 
 // A pitch that has been picked up. It isn't in the plan until it's put down, so it can be carried
 // over a path or another pitch.
@@ -202,4 +203,12 @@ pub fn App.accept(edit self, suggestion: Suggestion) {
   @notice = :news(
     "{name} has moved {suggestion.shift.text()}, which saves {money_text(suggestion.saving)}."
   )
+}
+
+pub fn App.end_season(edit self) {
+  var changed = @plan
+  changed.end_season()
+  @mode = :browsing
+  @commit(changed)
+  @notice = :news("Season {@plan.season} has begun. Press s to look for shifts.")
 }

@@ -50,6 +50,17 @@ pub fn choose_shift(edit app: App, suggestions: [Suggestion]) {
   })
 }
 
+pub fn confirm_end_of_season(edit app: App) {
+  ui.dialog("season", "End season {app.plan.season}?", () => {
+    bill = app.plan.bill()
+    ui.text("{app.plan.layout().name} counts as the one that was played.")
+    ui.text("{bill.squares.with_commas()} m² of turf is replaced, for {money_text(bill.cost)}.")
+    ui.text("Of the other wear, {app.plan.rates.regrowth}% grows back.")
+    if ui.is_pressed(:char('y'), help: "end the season") { app.end_season() }
+    footer(edit app)
+  })
+}
+
 pub fn pitch_form(edit app: App) {
   ui.dialog("pitch", "Pitch", width: :fixed(dialog_columns), () => {
     if edit app.mode is :editing_pitch(form) {

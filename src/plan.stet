@@ -5,11 +5,15 @@ import ./field { Field }
 import ./pitch { Name, Pitch }
 import ./placement { Conflict, fits, is_safe }
 import ./rates { Rates }
+import ./summer
 import ./tape { Post, Posts }
 
 pub data Layout { name: Name, pitches: List<Pitch> }
 
+pub type Season = Int where it >= 1
+
 pub type Plan {
+  pub readonly season: Season = 1,
   pub readonly field: Field,
   pub readonly layouts: List<Layout>,
   pub readonly current: Size,
@@ -115,6 +119,15 @@ pub fn Plan.set_field(edit self, take field: Field) {
 
   check_layouts(field, @layouts)
   @field = field
+}
+
+// Moves on a year, as if the current layout had been played.
+pub fn Plan.end_season(edit self) {
+  @set_field(summer.repair(@field, @pitches(), @rates)) catch _ {
+    panic("repairs move no fence or path")
+  }
+
+  @season += 1
 }
 
 fn check_layouts(field: Field, layouts: [Layout]) {

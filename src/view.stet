@@ -34,6 +34,7 @@ pub fn show(edit app: App) {
     :choosing_shift(suggestions) => dialogs.choose_shift(edit app, suggestions)
     :editing_settings(_) => dialogs.settings_form(edit app)
     :renaming_layout(_) => dialogs.rename_layout(edit app)
+    :ending_season => dialogs.confirm_end_of_season(edit app)
     :choosing_format => dialogs.choose_format(edit app)
     :editing_pitch(_) => dialogs.pitch_form(edit app)
   }
@@ -43,7 +44,7 @@ pub fn show(edit app: App) {
 
 fn title_bar(plan: Plan) {
   layout = "{plan.layout().name} ({plan.current + 1} of {plan.layouts.size})"
-  title = " {layout} · Field {plan.field.width} x {plan.field.height} m"
+  title = " Season {plan.season} · {layout} · Field {plan.field.width} x {plan.field.height} m"
   ui.row(style: Style { reverse: true }, () => ui.label(title))
 }
 
@@ -109,6 +110,7 @@ fn browsing_keys(edit app: App) {
   if ui.is_pressed(:char(']')) { app.switch_layout(1) }
   if ui.is_pressed(:char('r')) { app.mode = :renaming_layout(app.plan.layout().name) }
   if ui.is_pressed(:char('X')) { app.remove_layout() }
+  if ui.is_pressed(:char('E')) { app.mode = :ending_season }
   if ui.is_pressed(:char('c')) { app.edit_settings() }
   if ui.is_pressed(:char('u')) { app.undo() }
   if ui.is_pressed(:char('q'), help: "quit") { ui.quit() }

@@ -1,0 +1,30 @@
+import ./samples { junior, plan_of }
+import ./screens { after_keys, escape }
+
+test "worn-out turf is replaced, other damage partly heals, and paths stay" {
+  var field = Field.new(60, 40)
+  field.set(50, 0, :grass(99))
+  field.set(51, 0, :grass(100))
+  field.set(52, 0, :new_turf)
+  field.set(53, 0, :path)
+  repaired = repair(field, [junior(3, 3, "Sat 10-18")], Rates {})
+  expect [50, 51, 52, 53].map(x => repaired.at(x, 0)) == [:grass(59), :new_turf, :grass(0), :path]
+
+  // Eight hours a week wear out the goalmouth, and use 20% of the life of the wings.
+  expect repaired.at(3, 16) == :new_turf and repaired.at(3, 3) == :grass(12)
+}
+
+test "a pitch that stays put pays for the same grass twice, and one that's shifted doesn't" {
+  plan = plan_of([junior(10, 10, "Sat 10-16")])
+  stayed = after_keys(plan, "Ey").app.plan
+  expect stayed.season == 2 and stayed.bill().repeat_squares == plan.bill().squares
+  shifted = after_keys(stayed, "J\r").app.plan
+  expect shifted.bill().repeat_squares == 0 and shifted.bill().cost < stayed.bill().cost
+  expect after_keys(stayed, "x").app.plan.bill().cost == 0
+}
+
+test "ending a season is confirmed first, and can be undone" {
+  plan = plan_of([junior(10, 10, "Sat 10-16")])
+  expect after_keys(plan, "E").screen.contains("44 m²")
+  expect after_keys(plan, each("E{escape}", "Eyu")).app.plan == plan
+}
