@@ -20,6 +20,7 @@ pub type Mode =
   | editing_settings(SettingsForm)
   | renaming_layout(Text)
   | drawing(Brush)
+  | reading(Frozen<List<Text>>)
   | choosing_shift(List<Suggestion>)
   | ending_season
 
@@ -211,4 +212,8 @@ pub fn App.end_season(edit self) {
   @mode = :browsing
   @commit(changed)
   @notice = :news("Season {@plan.season} has begun. Press s to look for shifts.")
+}
+
+pub fn App.read(edit self, page: Str) {
+  @mode = :reading(Frozen.of(page.lines().map(line => "{line}")))
 }

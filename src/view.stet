@@ -6,8 +6,10 @@ import ./dialogs
 import ./field_map { Scene }
 import ./keys
 import ./plan { Plan }
+import ./report
 import ./sidebar
 
+const help: Str = embed "help.txt"
 const sidebar_columns = 25
 
 pub fn show(edit app: App) {
@@ -18,12 +20,12 @@ pub fn show(edit app: App) {
   })
 
   title_bar(app.plan)
-  ui.row(height: :fill, gap: 1, () => {
-    ui.canvas((edit frame) => draw_map(edit frame, app))
-    ui.column(width: :fixed(sidebar_columns), gap: 1, () => show_sidebar(app))
-  })
+  if app.mode is :reading(lines) {
+    ui.scroll_list("page", lines.value.size, index => ui.label(lines.value[index]))
+  } else {
+    map_and_sidebar(app)
+  }
 
-  ui.styled_text(field_map.legend(), wraps: false)
   notice_line(app)
   ui.key_help()
 
@@ -31,15 +33,27 @@ pub fn show(edit app: App) {
     :browsing => browsing_keys(edit app)
     :moving(_) => moving_keys(edit app)
     :drawing(_) => drawing_keys(edit app)
+    :reading(_) => reading_keys(edit app)
+    :choosing_format => dialogs.choose_format(edit app)
     :choosing_shift(suggestions) => dialogs.choose_shift(edit app, suggestions)
+    :editing_pitch(_) => dialogs.pitch_form(edit app)
     :editing_settings(_) => dialogs.settings_form(edit app)
     :renaming_layout(_) => dialogs.rename_layout(edit app)
     :ending_season => dialogs.confirm_end_of_season(edit app)
-    :choosing_format => dialogs.choose_format(edit app)
-    :editing_pitch(_) => dialogs.pitch_form(edit app)
   }
 
-  if ui.is_pressed(:char('z'), help: "zoom") { app.zoom = app.zoom.next }
+  if app.mode is not :reading(_) and ui.is_pressed(:char('z'), help: "zoom") {
+    app.zoom = app.zoom.next
+  }
+}
+
+fn map_and_sidebar(app: App) {
+  ui.row(height: :fill, gap: 1, () => {
+    ui.canvas((edit frame) => draw_map(edit frame, app))
+    ui.column(width: :fixed(sidebar_columns), gap: 1, () => show_sidebar(app))
+  })
+
+  ui.styled_text(field_map.legend(), wraps: false)
 }
 
 fn title_bar(plan: Plan) {
@@ -101,6 +115,8 @@ fn browsing_keys(edit app: App) {
   if ui.is_pressed(:char('e'), help: "edit") { app.edit_pitch() }
   if ui.is_pressed(:char('d'), help: "draw") { app.start_drawing() }
   if ui.is_pressed(:char('s'), help: "suggest") { app.suggest_shifts() }
+  if ui.is_pressed(:char('p'), help: "report") { app.read(report.text(app.plan)) }
+  if ui.is_pressed(:char('?'), help: "help") { app.read(help) }
   if ui.is_pressed(:tab, help: "next") { app.select_next(1) }
   if ui.is_pressed(:tab, mods: :shift) { app.select_next(-1) }
   if ui.is_pressed(:char('t')) { app.turn_pitch() }
@@ -143,4 +159,8 @@ fn drawing_keys(edit app: App) {
       app.mode = :browsing
     }
   }
+}
+
+fn reading_keys(edit app: App) {
+  if ui.is_pressed(:escape, help: "back") or ui.is_pressed(:char('q')) { app.mode = :browsing }
 }

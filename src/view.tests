@@ -59,3 +59,7 @@ test "a path can't be drawn through a layout that isn't showing" {
   outcome = after_keys(plan_of([junior(30, 20)]), "nxdp")
   expect outcome.screen.contains("Layout 1: Minis or its margin would cross a path.")
 }
+
+test "? lists the keys that the bottom line has no room for" {
+  expect after_keys(plan_of([]), "?").screen.contains("end the season")
+}

@@ -1,0 +1,44 @@
+import ./samples { junior, plan_of }
+import ./screens { after_keys, escape }
+
+fn two_layouts() -> Plan {
+  var plan = plan_of([junior(30, 3, "Sat 10-13"), junior(30, 3, "Sun 10-13")])
+  plan.copy_layout()
+  plan.place(1, junior(30, 23, "Sun 10-13"))
+  plan
+}
+
+test "each layout is priced, and compared with the cheapest" {
+  expect text(two_layouts()).contains("""
+    Layout    Pitches  To replace  Paid twice    Cost     Extra
+    Layout 1        2       44 m²        0 m²  550.00   +550.00
+    Layout 2        2        0 m²        0 m²    0.00  cheapest
+
+    Turf costs 12.50 per m²
+    """)
+}
+
+test "each corner is measured from both posts" {
+  expect text(two_layouts()).ends_with("""
+    Minis: 37 x 27 m, played east to west, diagonal 45.80 m
+      Corner       From A   From B  Side
+      North-west  30.15 m  70.06 m  right *
+      North-east  67.07 m  33.14 m  right *
+      South-east  73.41 m  44.60 m  right
+      South-west  42.43 m  76.16 m  right
+
+    Minis: 37 x 27 m, played east to west, diagonal 45.80 m
+      Corner       From A   From B  Side
+      North-west  37.80 m  73.68 m  right
+      North-east  70.84 m  40.22 m  right
+      South-east  83.60 m  59.91 m  right
+      South-west  58.31 m  86.02 m  right
+
+    """)
+}
+
+test "the report scrolls on the screen" {
+  expect after_keys(two_layouts(), "p").screen.contains("cheapest")
+  expect after_keys(two_layouts(), "p\x1b[F").screen.contains("58.31 m")
+  expect after_keys(two_layouts(), "p{escape}").app.mode is :browsing
+}
