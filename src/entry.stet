@@ -5,8 +5,7 @@ import ./pitch { Name }
 pub data Invalid { message: Text }
 
 pub fn name(typed: Str) -> Name {
-  if typed.trim().is_blank() { fail Invalid { message: "It needs a name." } }
-  typed.trim()
+  Name.of(typed.trim()) else fail Invalid { message: "It needs a name that can be printed." }
 }
 
 pub fn whole_number(typed: Str, what: Str, low: Int, high: Int) -> Int {

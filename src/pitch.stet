@@ -3,7 +3,11 @@ import ./booking { Booking }
 import ./geometry { Metres, Point, Rect, Side }
 import ./pattern { Pattern }
 
-pub type Name = Text where not it.is_blank(), "can't be blank"
+pub type Name = Text where is_readable(it), "can't be blank or have control characters"
+
+fn is_readable(text: Str) -> Bool {
+  not text.is_blank() and not text.chars.any(char => char.is_unsafe_to_print())
+}
 
 // The usual sizes, in metres. A pitch starts as one of these and may then be given any size.
 pub table Format | title: Str    | length: Side | width: Side {

@@ -45,6 +45,20 @@ pub fn Plan.new(take field: Field) -> Plan {
   }
 }
 
+pub fn Plan.restore(
+  season: Season,
+  take field: Field,
+  take layouts: List<Layout>,
+  current: Size,
+  rates: Rates,
+  posts: Posts,
+) -> Plan {
+  require current < layouts.size
+
+  check_layouts(field, layouts)
+  Plan { season, field, layouts, current, rates, posts }
+}
+
 pub fn Plan.layout(self) -> read Layout { @layouts[@current] }
 
 pub fn Plan.pitches(self) -> [Pitch] { @layouts[@current].pitches }
