@@ -1,27 +1,45 @@
-// pitch-planner
+// pitch-planner FILE [--print]
 //
-// Plans where a club's pitches go, on a screen that fills the terminal.
+// Plans where a club's pitches go, on a screen that fills the terminal. The plan is saved in FILE
+// as it changes.
 import cli
 import io
 import screen_io { ScreenIo }
+import system
 import terminal
 import extra/term_ui as ui
 import ./app { App }
 import ./field { Field }
 import ./plan { Plan }
+import ./plan_file { PlanFile }
+import ./plan_json
+import ./report
 import ./view
 
-// Fits soccer pitches onto a field, and prices the turf that they wear out.
-data Options is cli.Cli {}
+// Fits soccer pitches onto a field, and prices the turf that they wear out. The plan is kept in
+// FILE, which is created if it's missing.
+data Options {
+  file: cli.File,
+  print: Bool,  // print each layout's cost and tape measurements, and exit
+}
+
+Options is cli.Cli { file as "FILE" }
 
 // How long the program has to finish after a signal such as SIGTERM.
 const time_to_stop = 5s
+const save_interval = 500ms
+
+type State { app: App, file: PlanFile }
 
 // Takes over the terminal, runs the view until it ends, and then puts the terminal back.
-fn run_on_screen(edit app: App) -> ui.Ending {
+fn run_on_screen(edit state: State, path: Path) -> ui.Ending {
   (ending, received) = terminal.full_screen(time_to_stop, screen => with ScreenIo = screen.io() {
-    ui.run(edit app, (edit draft, edit provider) => with ui.View = edit provider {
-      view.show(edit draft)
+    options = ui.Options { uses_alt: false, uses_mouse: false }
+    ui.run(edit state, options, (edit draft, edit provider) => with ui.View = edit provider {
+      view.show(edit draft.app)
+      if draft.file.plan != draft.app.plan and ui.every("save", save_interval) {
+        draft.file.save(path, draft.app.plan) catch e { draft.app.warn("Not saved: {e}") }
+      }
     })
   })
 
@@ -30,16 +48,44 @@ fn run_on_screen(edit app: App) -> ui.Ending {
   ending
 }
 
-fn main() -> u8 {
-  _ = cli.read<Options>("pitch-planner") catch e { return cli.report(e) }
-  var app = App { plan: Plan.new(Field.new(180, 120)) }
-  ending = run_on_screen(edit app) catch e {
-    return io.report(1, "pitch-planner: can't use the terminal: {e}")
+fn edit_plan(take file: PlanFile, path: Path) -> u8 {
+  app = App { plan: file.plan else Plan.new(Field.new(180, 120)) }
+  var state = State { app, file }
+  exit_code: u8 = {
+    match run_on_screen(edit state, path) {
+      :quit => 0
+      :interrupted => 130  // as a shell reports Ctrl-C
+    }
+  } catch e {
+    io.report(1, "pitch-planner: can't use the terminal: {e}")
   }
 
-  // Save the user's work however it ended, but act on what they chose only after a quit.
-  match ending {
-    :quit => 0
-    :interrupted => 130  // as a shell reports Ctrl-C
+  state.file.save(path, state.app.plan) catch e {
+    Console.print(plan_json.encode(state.app.plan))
+    return io.report(1, "pitch-planner: not saved, so copy the plan above into a new file: {e}")
   }
+
+  exit_code
+}
+
+fn print_report(file: PlanFile, path: Path) -> u8 {
+  plan = file.plan else return io.report(1, "pitch-planner: {io.error(path, :missing)}")
+  Console.print(report.text(plan).trim_end())
+  0
+}
+
+fn main() -> u8 {
+  options = cli.read<Options>("pitch-planner") catch e { return cli.report(e) }
+  path = options.file.path()
+  file = PlanFile.open(path) catch e {
+    return match e {
+      io.Error(problem) => io.report(1, "pitch-planner: {problem}")
+      plan_json.Damaged(damaged) => io.report(
+        1,
+        "pitch-planner: that isn't a valid plan: {system.unquoted_line(damaged.reason)}",
+      )
+    }
+  }
+
+  if options.print { print_report(file, path) } else { edit_plan(file, path) }
 }

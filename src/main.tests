@@ -1,28 +1,34 @@
 // These tests run the real main on a fake terminal. Time is simulated, so waiting takes no time.
 import sockets { FakeSignals }
-import system { FakeEnv, FakeLog, FakeStdin, FakeStdout }
+import system { FakeDisk, FakeEnv, FakeLog, FakeStdin, FakeStdout }
 import unix { FakeTerminal }
+import ./samples { junior, plan_of }
 
-with Env = FakeEnv.new(),
+with Env = FakeEnv { vars: Map(), arguments: ["club.json"] },
+  Fs, Disk, FileInfo, FileControl = FakeDisk.new(),
   Log = FakeLog.new(),
   Signals = FakeSignals.new(),
   Stdin = FakeStdin { input: [], stays_open: true },
   Stdout, Console = FakeStdout.new(),
   Terminal = FakeTerminal.new()
 
-test "q quits, and the terminal is put back" {
-  // If the q were lost, the program would rightly keep running.
-  run_as_written()
-  Stdin.after(1s, "+")
-  Stdin.after(2s, "q")
-  expect main() == 0 and Terminal.mode is :normal
-  expect Stdout.out.contains("Field")
+fn saved_pitch_count() -> Size? {
+  PlanFile.open("club.json").plan.map(plan => plan.pitches().size)
 }
 
-test "Ctrl-C isn't a success" {
+test "q saves and quits, and the terminal is put back" {
+  // If the q were lost, the program would rightly keep running.
   run_as_written()
-  Stdin.after(1s, "\x03")
-  expect main() == 130
+  Stdin.after(1s, "a5\r\r")
+  Stdin.after(2s, "a5\r\rq")
+  expect main() == 0 and Terminal.mode is :normal
+  expect Stdout.out.contains("Field") and saved_pitch_count() == 2
+}
+
+test "Ctrl-C isn't a success, but loses no work" {
+  run_as_written()
+  Stdin.after(1s, "a5\r\r\x03")
+  expect main() == 130 and saved_pitch_count() == 1
 }
 
 test "the terminal is put back after SIGTERM" {
@@ -35,4 +41,30 @@ test "the terminal is put back after SIGTERM" {
 test "it says so if there's no terminal" {
   Terminal.attached = false
   expect main() == 1 and Log.lines.any(line => line.contains("can't use the terminal"))
+}
+
+test "a plan that can't be saved is printed, so that it isn't lost" {
+  run_as_written()
+  Fs.free_bytes = 0
+  Stdin.after(1s, "a5\r\r")
+  Stdin.after(3s, "q")
+  expect main() == 1
+  expect Stdout.out.contains("Not saved") and Stdout.out.contains(`"name":"Pitch 1"`)
+}
+
+test "a file that isn't a plan is left alone" {
+  run_as_written()
+  Fs.files["club.json"] = copy "minutes of the meeting".bytes
+  expect main() == 1 and Fs.files["club.json"] == "minutes of the meeting"
+  expect Log.lines.any(line => line.contains("isn't a valid plan"))
+}
+
+test "--print needs a plan, but no terminal" {
+  Terminal.attached = false
+  Env.arguments.push("--print")
+  expect main() == 1 and not Fs.files.has("club.json")
+
+  plan = plan_of([junior(3, 3, "Sat 10-16")])
+  Fs.files["club.json"] = plan_json.encode(plan).into_bytes()
+  expect main() == 0 and Stdout.out == report.text(plan)
 }

@@ -1,0 +1,36 @@
+import system { FakeDisk }
+import tasks
+import ./samples { junior, plan_of }
+
+with Fs, Disk, FileInfo, FileControl = FakeDisk.new()
+
+test "if two people save at once, one is refused and the other's work is kept" {
+  var original = PlanFile.open("club.json")
+  if each(true, false) { original.save("club.json", plan_of([])) }
+
+  plans = [plan_of([junior(3, 3)]), plan_of([junior(9, 9)])]
+  were_saved = tasks.map(plans, 2, plan => {
+    var file = copy original
+    file.save("club.json", plan) catch io.Error { reason: :changed, .. } { return false }
+    true
+  })
+
+  expect were_saved[0] != were_saved[1]
+  expect PlanFile.open("club.json").plan == plans[if were_saved[0] { 0 } else { 1 }]
+}
+
+test "whatever the disk does, the file holds a whole plan and can be saved again" {
+  plans = [plan_of([]), plan_of([junior(3, 3)]), plan_of([junior(9, 9)])]
+  var file = PlanFile.open("club.json")
+  file.save("club.json", plans[0])
+  simulate(
+    () => for plan in plans[1..] {
+      file.save("club.json", plan) catch _ {}
+    }
+  )
+  expect PlanFile.open("club.json").plan is some(found) and plans.has(found)
+
+  last = plans[each(0..3)]
+  file.save("club.json", last)
+  expect PlanFile.open("club.json").plan == last
+}
