@@ -37,6 +37,9 @@ pub data App {
   selected: Size = 0,  // a pitch of the current layout, unless it has none
   zoom: Zoom = :whole_field,
   notice: Notice? = none,
+
+  // The way that a pitch last moved. A map that's zoomed in follows that edge of the pitch.
+  heading: Point = Point { x: -1, y: 0 },
 }
 
 // Makes a change that can be undone.
@@ -74,6 +77,18 @@ pub fn App.shown_pitches(self) -> (List<Pitch>, Size?) {
   }
 }
 
+// The place that the map keeps in sight.
+pub fn App.focus(self) -> Point {
+  if @mode is :drawing(brush) { return brush.cursor }
+  (pitches, some(index)) = @shown_pitches() else return @plan.field.bounds().centre()
+  area = pitches[index].area()
+  centre = area.centre()
+  Point {
+    x: centre.x + @heading.x * area.width() / 2,
+    y: centre.y + @heading.y * area.height() / 2,
+  }
+}
+
 pub fn App.remove_pitch(edit self) {
   pitch = @selected_pitch() else return
   @notice = :news("{pitch.name} is removed. Press u to undo.")
@@ -89,6 +104,7 @@ fn App.pick_up(edit self) {
 }
 
 pub fn App.move_pitch(edit self, step: Point) {
+  @heading = Point { x: step.x.sign(), y: step.y.sign() }
   @pick_up()
   if edit @mode is :moving(held) {
     held.pitch.slide(step, @plan.field.width, @plan.field.height)

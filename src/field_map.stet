@@ -100,6 +100,10 @@ pub fn draw(edit frame: Frame, scene: Scene) {
   }
 
   picture.draw_ground(edit frame)
+  if scene.selected is some(index) {
+    picture.draw_outline(edit frame, scene.pitches[index].area_with_margin(), :margin)
+  }
+
   for pitch in scene.pitches { picture.draw_pitch(edit frame, pitch, :plain) }
   if scene.selected is some(index) {
     pen: Pen = if scene.is_misplaced { :misplaced } else { :selected }
@@ -131,15 +135,28 @@ fn Picture.draw_brush(self, edit frame: Frame, brush: Brush) {
   frame.put(@view.column_of(brush.cursor.x), @view.row_of(brush.cursor.y), "@", style)
 }
 
-// `box` is a box of three rows by three columns.
-table Pen   | box: Str    | color: Color {
-  plain     | "┌─┐│ │└─┘" | :numbered(231)
-  selected  | "╔═╗║ ║╚═╝" | :numbered(226)
-  misplaced | "xxxx xxxx" | :numbered(213)
+// `box` is a box of three rows by three columns. A line gives way to any shade from `yields_from`
+// on, so a goal line doesn't hide a worn-out goalmouth, and a margin doesn't hide a path.
+table Pen   | box: Str    | color: Color   | yields_from: Shade {
+  plain     | "┌─┐│ │└─┘" | :numbered(231) | :worn_out
+  selected  | "╔═╗║ ║╚═╝" | :numbered(226) | :worn_out
+  misplaced | "xxxx xxxx" | :numbered(213) | :path
+  margin    | "╭╌╮╎ ╎╰╌╯" | :numbered(229) | :path
 }
 
 fn Picture.draw_pitch(self, edit frame: Frame, pitch: Pitch, pen: Pen) {
+  @draw_outline(edit frame, pitch.area(), pen)
+
   cells = @view.cells_of(pitch.area())
+  room = cells.width() - 2
+  if room > 0 {
+    label = Style { color: :numbered(16), background: pen.color }
+    frame.put(cells.left + 1, cells.top, tui.truncate(pitch.name, room), label)
+  }
+}
+
+fn Picture.draw_outline(self, edit frame: Frame, area: Rect, pen: Pen) {
+  cells = @view.cells_of(area)
   visible = cells.intersection(@screen)
   box = pen.box.char_list()
   for row in visible.top..visible.bottom {
@@ -147,18 +164,11 @@ fn Picture.draw_pitch(self, edit frame: Frame, pitch: Pitch, pen: Pen) {
       line = box[3 * third(row, cells.top, cells.bottom) + third(column, cells.left, cells.right)]
       if line == ' ' { continue }
 
-      // A goalmouth lies on the goal line, which mustn't hide it.
       shade = @shade_of_cell(column, row)
-      if shade is not :worn_out {
+      if Int(shade) < Int(pen.yields_from) {
         frame.put(column, row, "{line}", Style { color: pen.color, background: shade.background })
       }
     }
-  }
-
-  room = cells.width() - 2
-  if room > 0 {
-    label = Style { color: :numbered(16), background: pen.color }
-    frame.put(cells.left + 1, cells.top, tui.truncate(pitch.name, room), label)
   }
 }
 

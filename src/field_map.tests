@@ -17,20 +17,20 @@ test "a single fence post or bare square still shows when a cell covers many squ
   expect picture(scene, (10, 4)) == ["##########", "# #      #", "#    = ▓ #", "##########"]
 }
 
-test "a pitch is drawn with its name and the turf that it wears out" {
+test "a pitch is drawn with its name, its margin and the turf that it wears out" {
   (field, pitches) = (Field.new(48, 36), [junior(6, 6, "Sat 10-16")])
   scene = Scene { field, pitches, rates: Rates {}, focus: corner, selected: 0 }
   expect picture(scene, (34, 14))[2..13] == [
-    "#                                #",
-    "#    ╔Minis══════════════════╗   #",
-    "#    ║·······················║   #",
-    "#    ║░·····················░║   #",
-    "#    ▓▓▒░·······░░░·······░▒▓▓   #",
-    "#    ▓▓▓▒······░▒▒▒░······▒▓▓▓   #",
-    "#    ▓▓▒░·······░░░·······░▒▓▓   #",
-    "#    ║░·····················░║   #",
-    "#    ║·······················║   #",
-    "#    ╚═══════════════════════╝   #",
-    "#                                #",
+    "#  ╭╌╌╌╌╌╌╌╌╌╌╌╌╌╌╌╌╌╌╌╌╌╌╌╌╌╌╌╮ #",
+    "#  ╎ ╔Minis══════════════════╗ ╎ #",
+    "#  ╎ ║·······················║ ╎ #",
+    "#  ╎ ║░·····················░║ ╎ #",
+    "#  ╎ ▓▓▒░·······░░░·······░▒▓▓ ╎ #",
+    "#  ╎ ▓▓▓▒······░▒▒▒░······▒▓▓▓ ╎ #",
+    "#  ╎ ▓▓▒░·······░░░·······░▒▓▓ ╎ #",
+    "#  ╎ ║░·····················░║ ╎ #",
+    "#  ╎ ║·······················║ ╎ #",
+    "#  ╎ ╚═══════════════════════╝ ╎ #",
+    "#  ╰╌╌╌╌╌╌╌╌╌╌╌╌╌╌╌╌╌╌╌╌╌╌╌╌╌╌╌╯ #",
   ]
 }

@@ -64,13 +64,12 @@ fn title_bar(plan: Plan) {
 
 fn draw_map(edit frame: tui.Frame, app: App) {
   (pitches, selected) = app.shown_pitches()
-  area = if selected is some(index) { pitches[index].area() } else { app.plan.field.bounds() }
   brush = if app.mode is :drawing(held) { some(held) } else { none }
   scene = Scene {
     field: app.plan.field,
     pitches,
     rates: app.plan.rates,
-    focus: brush?.cursor else area.centre(),
+    focus: app.focus(),
     zoom: app.zoom,
     selected,
     is_misplaced: misplacement(app) is not none,

@@ -1,3 +1,4 @@
+import ./geometry { Point }
 import ./samples { junior, plan_of }
 import ./screens { after_keys, clear, down, escape, right, shift_right, up }
 
@@ -18,7 +19,7 @@ test "a pitch moves when it's put down, and Esc leaves it where it was" {
   plan = plan_of([junior(10, 10)])
   moves = "{right}{shift_right}{down}{down}{up}J"
   expect after_keys(plan, "{moves}\r").app.plan.pitches() == [junior(21, 21)]
-  expect after_keys(plan, "{moves}{escape}").app == App { plan }
+  expect after_keys(plan, "{moves}{escape}").app == App { plan, heading: Point { x: 0, y: 1 } }
 }
 
 test "a pitch turns about its middle, and two turns bring it back" {
@@ -62,4 +63,11 @@ test "a path can't be drawn through a layout that isn't showing" {
 
 test "? lists the keys that the bottom line has no room for" {
   expect after_keys(plan_of([]), "?").screen.contains("end the season")
+}
+
+test "zoomed in, the map follows the edge of the pitch that leads the way" {
+  plan = plan_of([junior(30, 20)])
+  expect after_keys(plan, "zzl").app.focus() == Point { x: 67, y: 33 }
+  expect after_keys(plan, "zzl").screen.contains("║")
+    and after_keys(plan, "zzj").screen.contains("═")
 }
