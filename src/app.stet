@@ -53,6 +53,12 @@ pub fn App.undo(edit self) {
   @plan = earlier.into_owned()
   @mend_selection()
   @notice = :news("Undone.")
+
+  // The field may be smaller again.
+  if @mode is :drawing(brush) {
+    @mode = :drawing(Brush { cursor: brush.cursor })
+    if not @plan.field.bounds().has(brush.cursor.x, brush.cursor.y) { @start_drawing() }
+  }
 }
 
 pub fn App.warn(edit self, message: Str) { @notice = :warning(message) }
@@ -142,16 +148,12 @@ pub fn App.submit_pitch(edit self) {
   :editing_pitch(form) = @mode else return
   pitch = form.read() catch invalid { return @warn(invalid.message) }
   index = form.index
-  if index == @plan.pitches().size {
-    @mode = :moving(HeldPitch {
-      index,
-      pitch: placement.find_room(@plan.field, @plan.pitches(), pitch) else pitch,
-    })
+  @mode = :moving(HeldPitch { index, pitch })
+  if index < @plan.pitches().size { return @put_down() }
 
+  if placement.find_room(@plan.field, @plan.pitches(), pitch) is some(placed) {
+    @mode = :moving(HeldPitch { index, pitch: placed })
     @notice = :news("Move it with the arrows, and press Enter to put it down.")
-  } else {
-    @mode = :moving(HeldPitch { index, pitch })
-    @put_down()
   }
 }
 

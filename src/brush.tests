@@ -1,6 +1,6 @@
 import ./geometry { Metres }
 import ./samples { junior, plan_of }
-import ./screens { after_keys, escape }
+import ./screens { after_keys, clear, escape }
 
 test "a line joins its ends with no gap" (x0: Metres, y0: Metres, x1: Metres, y1: Metres) {
   (from, to) = (Point { x: x0, y: y0 }, Point { x: x1, y: y1 })
@@ -43,4 +43,10 @@ test "a fence through a margin is refused whole" {
 test "Esc drops the mark, and then leaves the drawing" {
   expect after_keys(plan_of([]), "db{escape}").app.mode is :drawing(Brush { mark: none, .. })
   expect after_keys(plan_of([]), "db{escape}{escape}").app.mode is :browsing
+}
+
+test "undo works while drawing, even if it shrinks the field under the cursor" {
+  expect after_keys(plan_of([]), "dfu").app.plan == plan_of([])
+  expect after_keys(plan_of([]), "c{clear}900\rdbuf").app.plan
+    == after_keys(plan_of([]), "df").app.plan
 }

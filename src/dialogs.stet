@@ -76,10 +76,10 @@ pub fn pitch_form(edit app: App) {
       input("Length (m)", edit form.length, edit is_submitted)
       input("Width (m)", edit form.width, edit is_submitted)
       input("Safety margin (m)", edit form.margin, edit is_submitted)
-      if ui.is_pressed(:enter, help: "accept") or is_submitted { app.submit_pitch() }
+      if is_submitted or ui.is_pressed(:enter) { app.submit_pitch() }
     }
 
-    footer(edit app)
+    footer(edit app, "enter accept  tab next")
   })
 }
 
@@ -95,10 +95,10 @@ pub fn settings_form(edit app: App) {
       input("Weeks in a season", edit form.season_weeks, edit is_submitted)
       input("A goalmouth lasts (hours)", edit form.turf_life, edit is_submitted)
       input("Summer regrowth (%)", edit form.regrowth, edit is_submitted)
-      if ui.is_pressed(:enter, help: "accept") or is_submitted { app.submit_settings() }
+      if is_submitted { app.submit_settings() }
     }
 
-    footer(edit app)
+    footer(edit app, "enter accept  tab next")
   })
 }
 
@@ -107,10 +107,10 @@ pub fn rename_layout(edit app: App) {
     if edit app.mode is :renaming_layout(typed) {
       var is_submitted = false
       input("Name", edit typed, edit is_submitted)
-      if ui.is_pressed(:enter, help: "accept") or is_submitted { app.submit_layout_name() }
+      if is_submitted { app.submit_layout_name() }
     }
 
-    footer(edit app)
+    footer(edit app, "enter accept")
   })
 }
 
@@ -136,8 +136,12 @@ fn neighbour(pattern: Pattern, step: Int) -> Pattern {
   Pattern.all[(Int(pattern) + step).floor_mod(Pattern.all.size)]
 }
 
-fn footer(edit app: App) {
+// `key_help` doesn't list the keys that inputs handle themselves.
+fn footer(edit app: App, input_keys: Str = "") {
   if ui.is_pressed(:escape, help: "close") { app.mode = :browsing }
   ui.label("")
-  ui.key_help()
+  ui.row(gap: 2, () => {
+    if not input_keys.is_empty() { ui.label(input_keys) }
+    ui.key_help()
+  })
 }

@@ -1,4 +1,6 @@
+import ./field { Field }
 import ./pitch { Pitch }
+import ./plan { Plan }
 import ./samples { junior, plan_of }
 import ./screens { after_keys, clear, escape, right }
 
@@ -36,4 +38,14 @@ test "a pitch whose new booking clashes is picked up, to be moved clear" {
   expect after_keys(plan, "e\tSun 9-10\r").app.plan.pitches()[0] == junior(3, 3, "Sun 9-10")
   expect after_keys(plan, "e\tSat 9-10\r\r{escape}").app.plan == plan
   expect after_keys(plan, "e\tSat 9-10\rLLLLL\r").app.plan.pitches()[0] == junior(53, 3, "Sat 9-10")
+}
+
+test "a new pitch is turned if it only fits that way" {
+  app = after_keys(Plan.new(Field.new(35, 60)), "a5\r\r").app
+  expect app.plan.pitches()[0].direction is :north_south
+}
+
+test "a form lists its keys" {
+  expect after_keys(plan_of([]), each("a1", "c")).screen
+    .contains("enter accept  tab next  escape close")
 }

@@ -62,11 +62,13 @@ pub fn find_room(field: Field, pitches: [Pitch], pitch: Pitch) -> Pitch? {
     tops.extend([other.y, clearance.bottom])
   }
 
-  for y in tops {
-    for x in lefts {
-      if not field.bounds().has(x, y) { continue }
-      placed = Pitch { ..pitch, x, y }
-      if conflict(field, pitches, pitches.size, placed) is none { return placed }
+  for direction in [pitch.direction, pitch.direction.turned] {
+    for y in tops {
+      for x in lefts {
+        if not field.bounds().has(x, y) { continue }
+        placed = Pitch { ..pitch, x, y, direction }
+        if conflict(field, pitches, pitches.size, placed) is none { return placed }
+      }
     }
   }
 

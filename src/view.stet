@@ -144,6 +144,7 @@ fn drawing_keys(edit app: App) {
   if ui.is_pressed(:char('g')) { app.paint(:ground(:grass(0))) }
   if ui.is_pressed(:char('w')) { app.paint(:condition(:grass(100))) }
   if ui.is_pressed(:char('n')) { app.paint(:condition(:new_turf)) }
+  if ui.is_pressed(:char('u'), help: "undo") { app.undo() }
   for digit in 0..=9 {
     if keys.is_digit_pressed(digit) { app.paint(:condition(:grass(10 * digit))) }
   }

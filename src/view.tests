@@ -1,4 +1,5 @@
 import ./geometry { Point }
+import ./plan_json
 import ./samples { junior, plan_of }
 import ./screens { after_keys, clear, down, escape, right, shift_right, up }
 
@@ -70,4 +71,22 @@ test "zoomed in, the map follows the edge of the pitch that leads the way" {
   expect after_keys(plan, "zzl").app.focus() == Point { x: 67, y: 33 }
   expect after_keys(plan, "zzl").screen.contains("║")
     and after_keys(plan, "zzj").screen.contains("═")
+}
+
+// Reading a plan back checks it against every rule.
+test "whatever is pressed, on a screen of any size, the plan stays valid" (
+  choices: [u8; 40],
+  columns: u8,
+  rows: u8,
+) {
+  var app = App { plan: plan_of([junior(10, 10, "Sat 10-16"), junior(55, 10, "Sat 9-11")]) }
+  var session = ui.Session.new((Int(columns), Int(rows) / 4))
+  for choice in choices {
+    _ = session.render((edit provider) => with ui.View = edit provider { show(edit app) })
+    events = session.active_events()
+    if session.has_quit() { break }
+    session.send_event(events[choice % events.size])
+  }
+
+  expect plan_json.decode(plan_json.encode(app.plan)) == app.plan
 }
