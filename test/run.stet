@@ -29,6 +29,8 @@ fn main() {
   terminal = Exec.stream(child, :input) else panic("it has no terminal")
   var screen = tui.Pane.new(80, 24, 0)
   wait_for(terminal, edit screen, "180 x 120 m")
+  terminal.add("a5\tSat 10-16\r\r".bytes)
+  wait_for(terminal, edit screen, "Turf bill 550.00")
   terminal.add("q".bytes)
 
   // Read to the end, since it can't end while the terminal's buffer is full.

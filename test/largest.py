@@ -1,0 +1,76 @@
+#!/usr/bin/env python3
+"""Takes the largest field, filled twice over with pitches, through the built program."""
+import fcntl
+import json
+import os
+import pty
+import signal
+import struct
+import subprocess
+import termios
+
+PROGRAM = os.environ["PROGRAM"]
+SIDE = 1000
+
+
+def write_plan():
+    pitches = [
+        {
+            "name": f"{day} {x} {y}", "length": 100, "width": 64, "x": x, "y": y,
+            "bookings": [{"day": day, "start": 600, "end": 780}],
+        }
+        for day in ["saturday", "sunday"]
+        for x in range(5, SIDE - 105, 110)
+        for y in range(5, SIDE - 69, 74)
+    ]
+    plan = {
+        "season": 1,
+        "rates": {},
+        "posts": {"a": {"x": -2000, "y": -2000}, "b": {"x": 2000, "y": -2000}},
+        "current": 0,
+        "layouts": [{"name": "Packed", "pitches": pitches}],
+        "width": SIDE,
+        "height": SIDE,
+        "ground": [{"count": 5, "square": {"grass": run % 31}} for run in range(SIDE * SIDE // 5)],
+    }
+    with open("club.json", "w") as file:
+        json.dump(plan, file)
+
+
+def report():
+    return subprocess.check_output([PROGRAM, "club.json", "--print"], encoding="utf-8")
+
+
+def bill():
+    row = next(line for line in report().splitlines() if line.endswith("cheapest"))
+    return float(row.split()[-2].replace(",", ""))
+
+
+def type_keys(keys):
+    keyboard, terminal = pty.openpty()
+    fcntl.ioctl(terminal, termios.TIOCSWINSZ, struct.pack("4H", 50, 160, 0, 0))
+    program = subprocess.Popen([PROGRAM, "club.json"], stdin=terminal, stdout=terminal)
+    os.close(terminal)
+
+    screen = b""
+    while b"Turf bill" not in screen:
+        screen += os.read(keyboard, 4096)
+
+    os.write(keyboard, keys)
+    try:
+        while os.read(keyboard, 4096):
+            pass
+    except OSError:
+        pass  # The program has closed its terminal.
+
+    assert program.wait() == 0
+
+
+signal.alarm(300)
+write_plan()
+before = bill()
+type_keys(b"s1\x1bq")
+assert 0 < bill() < before
+
+type_keys(b"lj\rza1\r\rp\x1bdbLJ5\x1bc\rEyq")
+assert report().startswith("Turf costs for season 2")
