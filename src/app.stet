@@ -136,6 +136,8 @@ pub fn App.put_down(edit self) {
 
 pub fn App.start_pitch(edit self, format: Format) {
   index = @plan.pitches().size
+
+  // allow(slow-guard): the name is a few letters long.
   @mode = :editing_pitch(PitchForm.new(index, Pitch.new("Pitch {index + 1}", format)))
 }
 

@@ -15,6 +15,14 @@ test "pitches that share their goalmouths are moved apart, for the saving that's
   expect after_keys(plan, "s1").app.plan.bill().cost == plan.bill().cost - best.saving
 }
 
+test "a shift is described by the way that the pitch moves" {
+  shift = Shift { index: 0, east: 2, south: -5 }
+  expect shift.text() == "2 m east, 5 m north"
+  expect shift.moved_pitch(plan_of([junior(10, 10)])) == junior(12, 5)
+  expect Shift { ..shift, east: -1, south: 0 }.text() == "1 m west"
+  expect Shift { ..shift, east: 0, south: 3 }.text() == "3 m south"
+}
+
 test "after one suggestion is taken, the rest are worked out again" {
   app = after_keys(shared_goalmouths(), "s1").app
   expect app.mode == :choosing_shift(suggest(app.plan))
