@@ -11,5 +11,19 @@
 3. Where pitches overlap, their wear adds up, on top of last season's damage.
 4. We pay once for each square of turf that wears out, and for no other.
 5. A suggested shift always lowers the estimated bill, by just what it says.
-6. The tape measurements lead to the pitch's corners, to the nearest centimetre.
+6. The tape measurements lead to the pitch's corners, and each is right to the nearest centimetre.
 7. A saved plan comes back as it was left, and a file that can't be read is never overwritten.
+
+## Other rules
+- Pitches, margins and the field are in whole metres, up to 1,000. Posts are placed to the centimetre, and may stand outside the field.
+- The edge of the field counts as a fence. A margin may touch a fence or a path, and gets no wear.
+- A booking lies within one day, and may start as another ends. One pitch's own bookings can't overlap.
+- All layouts share the field, its damage, the posts and the rates. A fence, a path or a smaller field is refused if it would cut into any layout.
+- A pitch may be carried anywhere, but only put down where it fits. A move that hasn't been put down isn't saved.
+- Turf that's drawn as worn out is on the bill even if no pitch covers it.
+- A suggestion moves one pitch by up to 5 m along each axis, and never turns it. Up to nine are listed, one for each pitch, and of two shifts that save as much the shorter is offered. They only look at this season's bill.
+- Ending a season counts the layout that's showing as the one that was played. Damage is carried over in whole percents, rounded down.
+- Amounts have no currency sign. The price of a square includes laying it.
+- A corner is marked `*` if its tapes are within 15 degrees of being in line.
+- Undo goes back to the start of this run. Switching layouts isn't a step to undo.
+- If the file was changed by someone else, it isn't overwritten. A plan that can't be saved on quitting is printed instead, and the exit code is 1.
