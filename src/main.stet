@@ -74,7 +74,7 @@ fn print_report(file: PlanFile, path: Path) -> u8 {
   0
 }
 
-fn main() -> u8 {
+pub fn main() -> u8 {
   options = cli.read<Options>("pitch-planner") catch e { return cli.report(e) }
   path = options.file.path()
   file = PlanFile.open(path) catch e {

@@ -1,0 +1,105 @@
+// These tests run the real main on a simulated machine, where it can be killed and the power can
+// fail.
+import unix { SignalKind }
+import server/scenarios { HostProcess, power_loss, read_file, start_command, wait, write_file }
+import ./main
+import ./plan { Plan }
+import ./plan_json
+import ./samples { junior, plan_of }
+import ./screens { escape }
+
+fn plan_with_pitch_at(x: u8) -> Plan { plan_of([junior(x, 10, "Sat 10-16")]) }
+
+fn plan_on_disk() -> Plan? { plan_json.decode(try read_file("club.json")) }
+
+fn start_planner() -> HostProcess { start_command("club.json", has_terminal: true) }
+
+fn type_and_wait(planner: HostProcess, keys: Str, time: Duration = 1s) {
+  planner.type_text(keys)
+  wait(time)
+}
+
+test "each change is saved within a second, to a new file or an old one" with scenarios {
+  has_file = each(true, false)
+  scenarios.run(main.main, autostart: false, () => {
+    if has_file { write_file("club.json", plan_json.encode(plan_of([]))) }
+    planner = start_planner()
+
+    // It's saved even if a form, the report or the drawing is opened straight away.
+    for added, next_key in ["", "c", "p", "d"] {
+      type_and_wait(planner, "a5\r\r{next_key}")
+      expect plan_on_disk()?.pitches().size == added + 1
+      type_and_wait(planner, escape)
+    }
+
+    expect planner.exit_code() is none
+    power_loss()
+    expect plan_on_disk()?.pitches().size == 4
+  })
+}
+
+test "a signal saves the last change, but not a move that isn't put down" with scenarios {
+  signal: SignalKind = each(:term, :hup, :int)
+  scenarios.run(main.main, autostart: false, () => {
+    write_file("club.json", plan_json.encode(plan_with_pitch_at(10)))
+    planner = start_planner()
+    type_and_wait(planner, "l\rL", 100ms)
+    expect plan_on_disk() == plan_with_pitch_at(10)
+    planner.signal(signal)
+    expect planner.wait_for_exit(1s) is not none and plan_on_disk() == plan_with_pitch_at(11)
+  })
+}
+
+test "a crash or a power cut while saving leaves the old plan or the new one" with scenarios {
+  scenarios.run(main.main, autostart: false, () => {
+    write_file("club.json", plan_json.encode(plan_with_pitch_at(10)))
+    exit_code = simulate(() => {
+      planner = start_planner()
+      planner.type_text("l\rq")
+      planner.wait_for_exit(1m)
+    })
+
+    power_loss()
+    found = plan_on_disk()
+    expect found == plan_with_pitch_at(11) or (found == plan_with_pitch_at(10) and exit_code != 0)
+  })
+}
+
+test "of two people with the same file open, the second to change it is refused" with scenarios {
+  scenarios.run(main.main, autostart: false, () => {
+    write_file("club.json", plan_json.encode(plan_with_pitch_at(10)))
+    (first, second) = (start_planner(), start_planner())
+    wait(1s)
+    type_and_wait(first, "l\r")
+    type_and_wait(second, "L\r")
+    expect second.terminal_output().contains("Not saved")
+
+    for planner in [second, first] { type_and_wait(planner, "q") }
+    expect first.exit_code() == 0 and plan_on_disk() == plan_with_pitch_at(11)
+    expect second.exit_code() == 1
+    expect second.stdout().contains(plan_json.encode(plan_with_pitch_at(20)))
+  })
+}
+
+test "a file that stops being a plan while it's open is left alone" with scenarios {
+  contents = each("", "minutes of the meeting")
+  scenarios.run(main.main, autostart: false, () => {
+    planner = start_planner()
+    wait(1s)
+    write_file("club.json", contents)
+    type_and_wait(planner, "a5\r\r")
+    type_and_wait(planner, "q")
+    expect planner.exit_code() == 1 and read_file("club.json") == contents
+  })
+}
+
+test "a plan that's only looked at isn't written again" with scenarios {
+  scenarios.run(main.main, autostart: false, () => {
+    edited_by_hand = "  {plan_json.encode(plan_with_pitch_at(10))}\n"
+    write_file("club.json", edited_by_hand)
+    planner = start_planner()
+    type_and_wait(planner, "zp")
+    type_and_wait(planner, "qq")
+    expect planner.exit_code() == 0 and read_file("club.json") == edited_by_hand
+  })
+}
