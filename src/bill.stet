@@ -24,12 +24,22 @@ spec fn worn_in_row(field: Field, pitches: [Pitch], rates: Rates, y: Int) -> Int
   range_list(0, field.width).count(x => wears_out(field, pitches, rates, x, y))
 }
 
+// In hundredths, as `Money.units` counts.
+pub spec fn exact_cost(field: Field, pitches: [Pitch], rates: Rates) -> Int {
+  rates.turf_price.units * worn_squares(field, pitches, rates)
+}
+
+pub spec fn Bill.is_right_for(self, field: Field, pitches: [Pitch], rates: Rates) -> Bool {
+  @squares == worn_squares(field, pitches, rates)
+    and @cost.units == exact_cost(field, pitches, rates)
+}
+
 pub fn needs_replacing(square: Square, its_wear: Int, rates: Rates) -> Bool {
   square.is_turf() and its_wear >= wear.limit(rates)
 }
 
 pub fn estimate(field: Field, pitches: [Pitch], rates: Rates) -> Bill {
-  claim result.squares == worn_squares(field, pitches, rates)
+  claim result.is_right_for(field, pitches, rates)
   claim result.cost == rates.turf_price * result.squares
 
   // However many pitches are piled up, the club never buys more turf than the field holds.

@@ -63,19 +63,31 @@ pub fn Plan.layout(self) -> read Layout { @layouts[@current] }
 
 pub fn Plan.pitches(self) -> [Pitch] { @layouts[@current].pitches }
 
-pub fn Plan.bill(self) -> Bill { @bill_for(@pitches()) }
+pub fn Plan.bill(self) -> Bill {
+  claim result.is_right_for(@field, @layouts[@current].pitches, @rates)
 
-pub fn Plan.bill_for(self, pitches: [Pitch]) -> Bill { bill.estimate(@field, pitches, @rates) }
+  @bill_for(@pitches())
+}
+
+pub fn Plan.bill_for(self, pitches: [Pitch]) -> Bill {
+  claim result.is_right_for(@field, pitches, @rates)
+
+  bill.estimate(@field, pitches, @rates)
+}
 
 pub fn Plan.conflict(self, index: Size, pitch: Pitch) -> Conflict? {
   placement.conflict(@field, @pitches(), index, pitch)
 }
 
-// Returns `pitches` with the one at `index` replaced, or with one more if `index` is just past
-// them.
+// `pitches` with the one at `index` replaced, or with one more if `index` is just past them.
+spec fn placed(pitches: [Pitch], index: Size, pitch: Pitch) -> [Pitch] {
+  if index < pitches.size { pitches.with_item_at(index, pitch) } else { pitches + [pitch] }
+}
+
 pub fn with_pitch(pitches: [Pitch], index: Size, pitch: Pitch) -> List<Pitch> {
   require index <= pitches.size
 
+  claim result == placed(pitches, index, pitch)
   claim result.size == max(pitches.size, index + 1) and result[index] == pitch
   claim every other in 0..pitches.size { other == index or result[other] == pitches[other] }
 
@@ -89,7 +101,7 @@ pub fn Plan.place(edit self, index: Size, pitch: Pitch) {
   require index <= @pitches().size
 
   claim succeeds == fits(old @field, (old self).pitches(), index, pitch)
-  claim if succeeds { @pitches() == with_pitch((old self).pitches(), index, pitch) }
+  claim if succeeds { @pitches() == placed((old self).pitches(), index, pitch) }
   claim if fails { self == old self }
 
   if @conflict(index, pitch) is some(conflict) {

@@ -1,5 +1,5 @@
 // Finds small moves of one pitch that make the current layout cheaper.
-import ./bill { worn_squares }
+import ./bill { exact_cost, worn_squares }
 import ./pitch { Pitch }
 import ./placement { fits }
 import ./plan { Plan, with_pitch }
@@ -41,7 +41,7 @@ pub fn Shift.text(self) -> Text {
 spec fn Suggestion.is_sound(self, plan: Plan) -> Bool {
   pitch = @shift.moved_pitch(plan) else return false
   before = worn_squares(plan.field, plan.pitches(), plan.rates)
-  after = worn_squares(plan.field, with_pitch(plan.pitches(), @shift.index, pitch), plan.rates)
+  after = worn_squares(plan.field, plan.pitches().with_item_at(@shift.index, pitch), plan.rates)
   fits(plan.field, plan.pitches(), @shift.index, pitch)
     and after < before
     and @saving.units == plan.rates.turf_price.units * (before - after)
@@ -60,11 +60,14 @@ pub fn suggest(plan: Plan) -> List<Suggestion> {
   suggestions
 }
 
+// `Plan.bill` claims to give this cost.
+spec fn cost_of(plan: Plan) -> Int { exact_cost(plan.field, plan.pitches(), plan.rates) }
+
 pub fn apply(edit plan: Plan, suggestion: Suggestion) {
   claim if suggestion.is_sound(old plan) {
     succeeds
-      and plan.bill().cost < (old plan).bill().cost
-      and plan.bill().cost == (old plan).bill().cost - suggestion.saving
+      and cost_of(plan) < cost_of(old plan)
+      and cost_of(plan) == cost_of(old plan) - suggestion.saving.units
   }
 
   pitch = suggestion.shift.moved_pitch(plan) else panic("the suggestion was made for this plan")

@@ -19,6 +19,10 @@ spec fn from_pitch(pitch: Pitch, rates: Rates, x: Int, y: Int) -> Int {
 }
 
 fn intensity(pitch: Pitch, x: Int, y: Int) -> Percent {
+  require pitch.area().has(x, y)
+
+  claim never panics
+
   match pitch.direction {
     :east_west => pitch.pattern.intensity(pitch.length, pitch.width, x - pitch.x, y - pitch.y)
     :north_south => pitch.pattern.intensity(pitch.length, pitch.width, y - pitch.y, x - pitch.x)
