@@ -18,6 +18,21 @@ test "each layout is priced, and compared with the cheapest" {
     """)
 }
 
+test "each layout has its own figure for the turf that's paid for twice" {
+  var plan = plan_of([junior(10, 10, "Sat 10-16")])
+  plan.end_season()
+  plan.copy_layout()
+  plan.place(0, junior(10, 14, "Sat 10-16"))
+  expect text(plan).starts_with("""
+    Turf costs for season 2
+    =======================
+
+    Layout    Pitches  To replace  Paid twice      Cost     Extra
+    Layout 1        1       99 m²       44 m²  1,237.50   +362.50
+    Layout 2        1       70 m²       14 m²    875.00  cheapest
+    """)
+}
+
 test "each corner is measured from both posts" {
   expect text(two_layouts()).ends_with("""
     Minis: 37 x 27 m, played east to west, diagonal 45.80 m

@@ -9,6 +9,11 @@ test "the screen shows the bill and the selected pitch" {
   expect screen.contains("50 m east, 20 m south") and screen.contains("Sat 10:00-16:00")
 }
 
+test "the screen shows how much of the bill is paid for twice" {
+  screen = after_keys(plan_of([junior(10, 10, "Sat 10-16")]), "Ey").screen
+  expect screen.contains(" 99 m² to replace") and screen.contains(" 44 m² paid for twice")
+}
+
 test "z zooms in until the boundary is out of sight, and then out again" {
   plan = plan_of([])
   expect after_keys(plan, "").screen.contains("##")
