@@ -47,6 +47,10 @@ pub fn Field.at(self, x: Int, y: Int) -> Square {
 pub fn Field.set(edit self, x: Int, y: Int, square: Square) {
   require @bounds().has(x, y)
 
+  claim @width == old @width and @height == old @height
+  claim @rows[y].value == (old @rows)[y].value.with_item_at(x, square)
+  claim every other in 0..@height { other == y or @rows[other] == (old @rows)[other] }
+
   @rows[y].edit_value(row => row[x] = square)
 }
 

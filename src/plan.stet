@@ -149,10 +149,12 @@ pub fn Plan.set_field(edit self, take field: Field) {
 
 // Moves on a year, as if the current layout had been played.
 pub fn Plan.end_season(edit self) {
-  @set_field(summer.repair(@field, @pitches(), @rates)) catch _ {
-    panic("repairs move no fence or path")
-  }
+  claim summer.is_repair_of(@field, old @field, (old @layouts)[old @current].pitches, old @rates)
+  claim @season == old @season + 1
+  claim @layouts == old @layouts and @current == old @current
+  claim @rates == old @rates and @posts == old @posts
 
+  @field = summer.repair(@field, @pitches(), @rates)
   @season += 1
 }
 

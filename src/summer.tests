@@ -1,5 +1,5 @@
 import ./samples { junior, plan_of }
-import ./screens { after_keys, escape }
+import ./screens { after_keys, clear, escape }
 
 test "worn-out turf is replaced, other damage partly heals, and paths stay" {
   var field = Field.new(60, 40)
@@ -12,6 +12,25 @@ test "worn-out turf is replaced, other damage partly heals, and paths stay" {
 
   // Eight hours a week wear out the goalmouth, and use 20% of the life of the wings.
   expect repaired.at(3, 16) == :new_turf and repaired.at(3, 3) == :grass(12)
+}
+
+test "the summer grows back as much as the club has set" {
+  (regrowth, damage) = each((0, 90), (25, 67), (99, 0), (100, 0))
+  keys = "d9{escape}c{"\t".repeat(7)}{clear}{regrowth}\rE"
+  expect after_keys(plan_of([]), keys).screen.contains(" {regrowth}% grows back")
+  expect after_keys(plan_of([]), "{keys}y").app.plan.field.at(50, 30) == :grass(damage)
+}
+
+test "the layout that's showing is the one that wears the field" {
+  // Three layouts have the same pitch 10, 20 and 30 m south.
+  plan = after_keys(plan_of([junior(10, 10, "Sat 10-16")]), "nJ\rnJ\r]").app.plan
+  shown = each(0..3)
+  ended = after_keys(plan, "{"]".repeat(shown)}Ey").app.plan
+  expect ended.current == shown
+  for index, layout in plan.layouts {
+    goalmouth = ended.field.at(10, layout.pitches[0].y + 13)
+    expect (goalmouth is :new_turf) == (index == shown)
+  }
 }
 
 test "a pitch that stays put pays for the same grass twice, and one that's shifted doesn't" {

@@ -9,6 +9,10 @@ pub fn limit(rates: Rates) -> Int { rates.turf_life * 60 * 100 }
 
 // Last season's damage, plus the wear from every pitch that covers the square.
 pub spec fn total_at(field: Field, pitches: [Pitch], rates: Rates, x: Int, y: Int) -> Int {
+  require 0 <= x < field.width, 0 <= y < field.height
+
+  claim result >= 0
+
   field.rows[y].value[x].damage() * rates.turf_life * 60
     + pitches.sum(pitch => from_pitch(pitch, rates, x, y))
 }
