@@ -52,6 +52,34 @@ test "each corner is measured from both posts" {
     """)
 }
 
+test "the posts are given where they stand, and the tapes run from there" {
+  var plan = plan_of([Pitch { ..junior(30, 10), direction: :north_south }])
+  plan.posts = Posts { a: tape.Post { x: -4.5, y: 12.25 }, b: tape.Post { x: 103, y: 41.07 } }
+  expect text(plan).contains("""
+    From the field's north-west corner:
+      Post A is -4.50 m east and 12.25 m south.
+      Post B is 103.00 m east and 41.07 m south, and 111.30 m from A.
+    """)
+  expect text(plan).ends_with("""
+    Minis: 37 x 27 m, played north to south, diagonal 45.80 m
+      Corner       From A   From B  Side
+      North-west  34.57 m  79.34 m  left
+      North-east  61.54 m  55.51 m  left
+      South-east  70.64 m  46.38 m  right
+      South-west  48.97 m  73.24 m  right
+
+    """)
+}
+
+test "every layout lists its own pitches, whichever is showing" {
+  var plan = plan_of([junior(10, 10)])
+  plan.copy_layout()
+  plan.remove_pitch(0)
+  plan.switch_layout(each(0, 1))
+  expect text(plan).contains("Layout 1\n--------\n\nMinis: ")
+  expect text(plan).ends_with("Layout 2\n--------\n\nIt has no pitches.\n")
+}
+
 test "the report scrolls on the screen" {
   expect after_keys(two_layouts(), "p").screen.contains("cheapest")
   expect after_keys(two_layouts(), "p\x1b[F").screen.contains("58.31 m")

@@ -16,6 +16,13 @@ test "a corner that's nearly in line with the posts is flagged" {
   expect along_the_north.measure(Point { x: 30, y: 0 }).hand is :in_line
 }
 
+test "the flag goes on within 15 degrees, between the posts or beyond them" {
+  // The tapes are about 14.8 degrees from being in line at the first point, and 15.2 at the second.
+  (flagged, clear) = each(((9, 2), (30, 4)), ((0, 227), (0, 221)))
+  expect along_the_north.measure(Point { x: flagged.0, y: flagged.1 }).is_shallow
+  expect not along_the_north.measure(Point { x: clear.0, y: clear.1 }).is_shallow
+}
+
 test "the corners are those of the lines, not the margin" {
   pitch = Pitch { ..junior(10, 20), direction: :north_south }
   expect Corner.all.map(corner => (corner.of(pitch).x, corner.of(pitch).y))
