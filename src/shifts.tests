@@ -39,6 +39,39 @@ test "no more is suggested than there are digits to choose with" {
   expect suggest(plan).size == 9
 }
 
+test "of the shifts that save as much, the shortest is offered" {
+  // Any move that goes far enough east or south takes the pitch's corner off these nearly bare
+  // squares.
+  var plan = plan_of([junior(10, 10, "Sat 10-12")]), field = plan.field
+  (size, east, south) = each(((1, 2), 1, 0), ((4, 3), 0, 3), ((5, 6), 5, 0))
+  for y in 0..size.1 {
+    for x in 0..size.0 { field.set(10 + x, 10 + y, :grass(99)) }
+  }
+
+  plan.set_field(field)
+  saving = plan.bill().cost
+  expect suggest(plan) == [Suggestion { shift: Shift { index: 0, east, south }, saving }]
+}
+
+test "each digit makes the shift that's listed beside it" {
+  var plan =
+    plan_of([junior(10, 10, "Sat 10-12"), Pitch { ..junior(55, 10, "Sat 10-12"), name: "Cubs" }])
+  var field = plan.field
+  for (x, y) in [(10, 20), (70, 10), (71, 10)] { field.set(x, y, :grass(99)) }
+  plan.set_field(field)
+
+  screen = after_keys(plan, "s").screen
+  expect screen.contains("1  Cubs   1 m south  saves 25.00")
+  expect screen.contains("2  Minis  1 m east   saves 12.50")
+  (keys, corners, news) = each(
+    ("s1", [(10, 10), (55, 11)], "Cubs has moved 1 m south, which saves 25.00."),
+    ("s2", [(11, 10), (55, 10)], "Minis has moved 1 m east, which saves 12.50."),
+  )
+  outcome = after_keys(plan, keys)
+  expect outcome.app.plan.pitches().map(pitch => (Int(pitch.x), Int(pitch.y))) == corners
+  expect outcome.screen.contains(news)
+}
+
 type Spot = Int where 0 <= it < 16
 data SmallPitch { x: Spot, y: Spot, direction: Direction, pattern: Pattern, is_on_sunday: Bool }
 
