@@ -20,7 +20,7 @@ pub spec fn worn_squares(field: Field, pitches: [Pitch], rates: Rates) -> Int {
   range_list(0, field.height).sum(y => worn_in_row(field, pitches, rates, y))
 }
 
-spec fn worn_in_row(field: Field, pitches: [Pitch], rates: Rates, y: Int) -> Int {
+pub spec fn worn_in_row(field: Field, pitches: [Pitch], rates: Rates, y: Int) -> Int {
   range_list(0, field.width).count(x => wears_out(field, pitches, rates, x, y))
 }
 

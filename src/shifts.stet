@@ -1,9 +1,11 @@
 // Finds small moves of one pitch that make the current layout cheaper.
+part proofs/shifts
+
 import ./bill { exact_cost, worn_squares }
 import ./pitch { Pitch }
 import ./placement { fits }
 import ./plan { Plan, with_pitch }
-import ./rates { Money }
+import ./rates { Money, Rates }
 import ./wear
 
 // How far a pitch may be shifted each way, in metres.
@@ -47,6 +49,15 @@ spec fn Suggestion.is_sound(self, plan: Plan) -> Bool {
     and @saving.units == plan.rates.turf_price.units * (before - after)
 }
 
+// How many squares the shift takes off the bill, or 0 if it isn't allowed.
+spec fn Shift.gain(self, plan: Plan) -> Int {
+  opaque
+  pitch = @moved_pitch(plan) else return 0
+  if not fits(plan.field, plan.pitches(), @index, pitch) { return 0 }
+  worn_squares(plan.field, plan.pitches(), plan.rates)
+    - worn_squares(plan.field, plan.pitches().with_item_at(@index, pitch), plan.rates)
+}
+
 // Returns the best shift for each pitch that has one, with the largest saving first. They're
 // alternatives: after one is made, the others have to be worked out again.
 pub fn suggest(plan: Plan) -> List<Suggestion> {
@@ -87,13 +98,20 @@ fn price(plan: Plan, shift: Shift) -> Suggestion? {
 
 data Proposal { shift: Shift, squares_saved: Int }
 
+spec fn Proposal.is_right(self, plan: Plan) -> Bool {
+  0 < @squares_saved and @squares_saved == @shift.gain(plan)
+}
+
 fn propose(plan: Plan) -> List<Shift> {
   var total = wear.forecast(plan.field, plan.pitches(), plan.rates)
   var proposals = List<Proposal>()
   for index, pitch in plan.pitches() {
+    invariant wear.is_forecast(total, plan.field, plan.pitches(), plan.rates)
+
     footprint = wear.footprint(pitch, plan.rates)
     add_footprint(edit total, footprint, pitch, -1)
-    if best_shift(plan, index, footprint, total) is some(proposal) { proposals.push(proposal) }
+    search = Search { plan, index, footprint, other_wear: total }
+    if search.best_shift() is some(proposal) { proposals.push(proposal) }
     add_footprint(edit total, footprint, pitch, 1)
   }
 
@@ -101,28 +119,55 @@ fn propose(plan: Plan) -> List<Shift> {
 }
 
 fn add_footprint(edit total: List<List<Int>>, footprint: [List<Int>], pitch: Pitch, times: Int) {
-  for y, row in footprint {
-    for x, amount in row { total[pitch.y + y][pitch.x + x] += times * amount }
+  claim total.size == old total.size
+  claim every y in 0..total.size {
+    if pitch.y <= y < pitch.y + footprint.size {
+      is_sum(total[y], (old total)[y], footprint[y - pitch.y], pitch.x, times)
+    } else {
+      total[y] == (old total)[y]
+    }
+  }
+
+  for done, row in footprint {
+    invariant total.size == old total.size
+    invariant every y in 0..total.size {
+      if pitch.y <= y < pitch.y + done {
+        is_sum(total[y], (old total)[y], footprint[y - pitch.y], pitch.x, times)
+      } else {
+        total[y] == (old total)[y]
+      }
+    }
+
+    add_row(edit total[pitch.y + done], row, pitch.x, times)
   }
 }
 
-// `other_wear` is the forecast without this pitch. Of two shifts that save as much, the shorter
-// wins.
-fn best_shift(
-  plan: Plan,
-  index: Size,
-  footprint: [List<Int>],
-  other_wear: [List<Int>],
-) -> Proposal? {
-  limit = wear.limit(plan.rates)
-  before = squares_lost(plan.pitches()[index], footprint, other_wear, limit)
+fn add_row(edit total: List<Int>, amounts: [Int], left: Size, times: Int) {
+  claim is_sum(total, old total, amounts, left, times)
+
+  for x, amount in amounts { total[left + x] += times * amount }
+}
+
+// One pitch, lifted off the field so that it can be tried in other places.
+type Search { plan: read Plan, index: Size, footprint: [List<Int>], other_wear: [List<Int>] }
+  claim is_wear_without(@other_wear, @plan, @index)
+  claim @index < @plan.pitches().size
+    and wear.is_footprint(@footprint, @plan.pitches()[@index], @plan.rates)
+
+// Of two shifts that save as much, the shorter wins.
+fn Search.best_shift(self) -> Proposal? {
+  claim if result is some(best) { best.shift.index == @index and best.is_right(@plan) }
+
+  before = @squares_lost(@plan.pitches()[@index])
   var proposals = List<Proposal>()
   for south in -reach..=reach {
     for east in -reach..=reach {
-      shift = Shift { index, east, south }
-      pitch = shift.moved_pitch(plan) else continue
-      if plan.conflict(index, pitch) is not none { continue }
-      after = squares_lost(pitch, footprint, other_wear, limit)
+      shift = Shift { index: @index, east, south }
+      pitch = shift.moved_pitch(@plan) else continue
+      if @plan.conflict(@index, pitch) is not none { continue }
+      proof wear.footprint_moves(@footprint, @plan.pitches()[@index], pitch, @plan.rates)
+      after = @squares_lost(pitch)
+      proof gain_is_local(@plan, shift, pitch, @other_wear)
       if after < before {
         proposals.push(Proposal { shift, squares_saved: before - after })
       }
@@ -135,11 +180,27 @@ fn best_shift(
 }
 
 // Counts the squares that would last the season if it weren't for this pitch.
-fn squares_lost(pitch: Pitch, footprint: [List<Int>], other_wear: [List<Int>], limit: Int) -> Int {
+fn Search.squares_lost(self, pitch: Pitch) -> Int {
+  spec is_its_footprint = wear.is_footprint(@footprint, pitch, @plan.rates)
+  claim if is_its_footprint { result == lost_to(pitch, @plan.rates, @other_wear) }
+
+  limit = wear.limit(@plan.rates)
   var lost = 0
-  for y, row in footprint {
-    beneath = other_wear[pitch.y + y][pitch.x..]
+  for y, row in @footprint {
+    invariant if is_its_footprint {
+      lost == range_list(0, pitch.y + y)
+        .sum(done => lost_in_row(pitch, @plan.rates, @other_wear, done))
+    }
+
+    beneath = @other_wear[pitch.y + y][pitch.x..]
+    spec before = lost
     for x, amount in row {
+      invariant if is_its_footprint {
+        lost
+          == before + range_list(0, pitch.x + x)
+            .count(done => is_lost(pitch, @plan.rates, @other_wear, done, pitch.y + y))
+      }
+
       if beneath[x] < limit <= beneath[x] + amount { lost += 1 }
     }
   }

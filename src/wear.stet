@@ -17,7 +17,9 @@ pub spec fn total_at(field: Field, pitches: [Pitch], rates: Rates, x: Int, y: In
     + pitches.sum(pitch => from_pitch(pitch, rates, x, y))
 }
 
-spec fn from_pitch(pitch: Pitch, rates: Rates, x: Int, y: Int) -> Int {
+pub spec fn from_pitch(pitch: Pitch, rates: Rates, x: Int, y: Int) -> Int {
+  claim result >= 0
+
   minutes = rates.season_weeks * pitch.bookings.sum(booking => booking.end - booking.start)
   if pitch.area().has(x, y) { minutes * intensity(pitch, x, y) } else { 0 }
 }
@@ -33,13 +35,16 @@ fn intensity(pitch: Pitch, x: Int, y: Int) -> Percent {
   }
 }
 
+pub spec fn is_forecast(rows: [List<Int>], field: Field, pitches: [Pitch], rates: Rates) -> Bool {
+  rows.size == field.height and every y in 0..field.height {
+    rows[y].size == field.width
+      and every x in 0..field.width { rows[y][x] == total_at(field, pitches, rates, x, y) }
+  }
+}
+
 // Returns the wear on each square, in rows like the field's.
 pub fn forecast(field: Field, pitches: [Pitch], rates: Rates) -> List<List<Int>> {
-  claim result.size == field.height
-  claim every y in 0..field.height {
-    result[y].size == field.width
-      and every x in 0..field.width { result[y][x] == total_at(field, pitches, rates, x, y) }
-  }
+  claim is_forecast(result, field, pitches, rates)
 
   List.filled_by(field.height, y => forecast_row(field, pitches, rates, y))
 }
@@ -74,8 +79,26 @@ fn add_to_row(edit row: List<Int>, y: Int, pitch: Pitch, rates: Rates) {
   for x in area.left..min(area.right, row.size) { row[x] += minutes * intensity(pitch, x, y) }
 }
 
+pub spec fn is_footprint(rows: [List<Int>], pitch: Pitch, rates: Rates) -> Bool {
+  area = pitch.area()
+  rows.size == area.bottom - area.top and every y in 0..rows.size {
+    rows[y].size == area.right - area.left and every x in 0..rows[y].size {
+      rows[y][x] == from_pitch(pitch, rates, pitch.x + x, pitch.y + y)
+    }
+  }
+}
+
+// A pitch takes its pattern of wear with it when it moves.
+pub proof fn footprint_moves(rows: [List<Int>], pitch: Pitch, moved: Pitch, rates: Rates) {
+  require is_footprint(rows, pitch, rates), moved == Pitch { ..pitch, x: moved.x, y: moved.y }
+
+  claim is_footprint(rows, moved, rates)
+}
+
 // Returns the wear from one pitch alone, in rows from its own north-west corner.
 pub fn footprint(pitch: Pitch, rates: Rates) -> List<List<Int>> {
+  claim is_footprint(result, pitch, rates)
+
   (area, minutes) = (pitch.area(), season_minutes(pitch, rates))
   List.filled_by(area.height(), y => {
     List.filled_by(area.width(), x => minutes * intensity(pitch, area.left + x, area.top + y))
