@@ -2,6 +2,7 @@
 part proofs/shifts
 
 import ./bill { exact_cost, worn_squares }
+import ./geometry { Metres }
 import ./pitch { Pitch }
 import ./placement { fits }
 import ./plan { Plan, with_pitch }
@@ -58,13 +59,46 @@ spec fn Shift.gain(self, plan: Plan) -> Int {
     - worn_squares(plan.field, plan.pitches().with_item_at(@index, pitch), plan.rates)
 }
 
+// No other shift of the same pitch saves more, or saves as much and is shorter.
+spec fn Shift.is_best(self, plan: Plan) -> Bool {
+  every other: Shift {
+    if other.index == @index {
+      other.gain(plan) < @gain(plan)
+        or (other.gain(plan) == @gain(plan) and @squared_length() <= other.squared_length())
+    }
+  }
+}
+
+spec fn Shift.squared_length(self) -> Int { @east * @east + @south * @south }
+
 // Returns the best shift for each pitch that has one, with the largest saving first. They're
 // alternatives: after one is made, the others have to be worked out again.
 pub fn suggest(plan: Plan) -> List<Suggestion> {
   claim every suggestion in result { suggestion.is_sound(plan) }
+  claim every suggestion in result { suggestion.shift.is_best(plan) }
+  claim result.size <= 9
+  claim every j in 0..result.size {
+    every i in 0..j {
+      result[i].shift.index != result[j].shift.index and result[i].saving >= result[j].saving
+    }
+  }
 
+  // A pitch that could save anything is only left out for nine that save at least as much.
+  claim every other: Shift {
+    other.gain(plan) <= 0
+      or any offered in result { offered.shift.index == other.index }
+      or (result.size == 9
+        and every offered in result { offered.shift.gain(plan) >= other.gain(plan) })
+  }
+
+  proposed = propose(plan)
   var suggestions = List<Suggestion>()
-  for shift in propose(plan).first_items(max_suggestions) {
+  for done, shift in proposed.first_items(max_suggestions) {
+    invariant suggestions.size == done
+    invariant every i in 0..done {
+      suggestions[i].shift == proposed[i] and suggestions[i].is_sound(plan)
+    }
+
     if price(plan, shift) is some(suggestion) { suggestions.push(suggestion) }
   }
 
@@ -88,7 +122,8 @@ pub fn apply(edit plan: Plan, suggestion: Suggestion) {
 // The search only looks at the squares under one pitch. What the user is told comes from the same
 // estimate as the bill.
 fn price(plan: Plan, shift: Shift) -> Suggestion? {
-  claim if result is some(suggestion) { suggestion.is_sound(plan) }
+  claim if result is some(suggestion) { suggestion.is_sound(plan) and suggestion.shift == shift }
+  claim (result is not none) == (shift.gain(plan) > 0)
 
   pitch = try shift.moved_pitch(plan)
   if plan.conflict(shift.index, pitch) is not none { return none }
@@ -103,10 +138,36 @@ spec fn Proposal.is_right(self, plan: Plan) -> Bool {
 }
 
 fn propose(plan: Plan) -> List<Shift> {
+  claim every shift in result { shift.gain(plan) > 0 and shift.is_best(plan) }
+  claim every j in 0..result.size {
+    every i in 0..j { result[i].gain(plan) >= result[j].gain(plan) }
+  }
+
+  claim every j in 0..result.size {
+    every i in 0..j { result[i].index != result[j].index }
+  }
+
+  claim every other: Shift {
+    other.gain(plan) <= 0 or any shift in result { shift.index == other.index }
+  }
+
   var total = wear.forecast(plan.field, plan.pitches(), plan.rates)
   var proposals = List<Proposal>()
   for index, pitch in plan.pitches() {
     invariant wear.is_forecast(total, plan.field, plan.pitches(), plan.rates)
+    invariant every found in proposals {
+      found.shift.index < index and found.is_right(plan) and found.shift.is_best(plan)
+    }
+
+    invariant every j in 0..proposals.size {
+      every i in 0..j { proposals[i].shift.index != proposals[j].shift.index }
+    }
+
+    invariant every other: Shift {
+      other.index >= index
+        or other.gain(plan) <= 0
+        or any found in proposals { found.shift.index == other.index }
+    }
 
     footprint = wear.footprint(pitch, plan.rates)
     add_footprint(edit total, footprint, pitch, -1)
@@ -156,12 +217,31 @@ type Search { plan: read Plan, index: Size, footprint: [List<Int>], other_wear: 
 
 // Of two shifts that save as much, the shorter wins.
 fn Search.best_shift(self) -> Proposal? {
-  claim if result is some(best) { best.shift.index == @index and best.is_right(@plan) }
+  claim if result is some(best) {
+    best.shift.index == @index and best.is_right(@plan) and best.shift.is_best(@plan)
+  }
+
+  claim if result is none {
+    every other: Shift { other.index != @index or other.gain(@plan) <= 0 }
+  }
 
   before = @squares_lost(@plan.pitches()[@index])
   var proposals = List<Proposal>()
-  for south in -reach..=reach {
-    for east in -reach..=reach {
+  for south in -reach..reach + 1 {
+    invariant every found in proposals { found.shift.index == @index and found.is_right(@plan) }
+    invariant every tried: Shift {
+      if tried.index == @index and tried.south < south { is_listed(tried, proposals, @plan) }
+    }
+
+    for east in -reach..reach + 1 {
+      invariant every found in proposals { found.shift.index == @index and found.is_right(@plan) }
+      invariant every tried: Shift {
+        if tried.index == @index
+            and (tried.south < south or (tried.south == south and tried.east < east)) {
+          is_listed(tried, proposals, @plan)
+        }
+      }
+
       shift = Shift { index: @index, east, south }
       pitch = shift.moved_pitch(@plan) else continue
       if @plan.conflict(@index, pitch) is not none { continue }

@@ -1,4 +1,5 @@
-// Why the search can price a shift by looking only at the squares under one pitch.
+// Why the search can price a shift by looking only at the squares under one pitch, and why it
+// misses none.
 part of shifts
 
 // Whether `rows` is the wear on each square, leaving out the pitch at `index`.
@@ -119,4 +120,29 @@ proof fn nothing_is_lost_to_the_south(
 
   claim range_list(0, height).sum(y => lost_in_row(pitch, rates, other_wear, y))
     == lost_to(pitch, rates, other_wear)
+}
+
+// The shift is among the proposals, unless it saves nothing.
+spec fn is_listed(shift: Shift, proposals: [Proposal], plan: Plan) -> Bool {
+  shift.gain(plan) <= 0 or any proposal in proposals { proposal.shift == shift }
+}
+
+// The shifts that are compared cover every place within 5 m where the user could put the pitch
+// down.
+pub proof fn no_nearby_place_is_cheaper(plan: Plan, best: Shift, x: Metres, y: Metres) {
+  require best.index < plan.pitches().size, best.is_best(plan)
+
+  spec pitch = plan.pitches()[best.index]
+  spec moved = Pitch { ..pitch, x, y }
+  spec before = worn_squares(plan.field, plan.pitches(), plan.rates)
+  spec after = worn_squares(plan.field, plan.pitches().with_item_at(best.index, moved), plan.rates)
+  spec is_nearby = -5 <= x - pitch.x <= 5 and -5 <= y - pitch.y <= 5
+  claim if is_nearby and fits(plan.field, plan.pitches(), best.index, moved) {
+    before - after <= best.gain(plan)
+  }
+
+  if is_nearby {
+    other = Shift { index: best.index, east: x - pitch.x, south: y - pitch.y }
+    prove other.gain(plan) <= best.gain(plan)
+  }
 }
