@@ -23,6 +23,8 @@ pub type Field {
 } where rows.size == height and every row in rows { row.value.size == width }
 
 pub fn Field.new(width: Side, height: Side) -> Field {
+  claim result.width == width and result.height == height
+
   Field { width, height, rows: List.filled(height, Frozen.of(List.filled(width, Square.grass(0)))) }
 }
 

@@ -55,6 +55,16 @@ pub fn Plan.restore(
 ) -> Plan {
   require current < layouts.size
 
+  claim succeeds == are_safe(field, layouts)
+  claim if succeeds {
+    result.season == season
+      and result.field == field
+      and result.layouts == layouts
+      and result.current == current
+      and result.rates == rates
+      and result.posts == posts
+  }
+
   check_layouts(field, layouts)
   Plan { season, field, layouts, current, rates, posts }
 }
