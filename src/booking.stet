@@ -21,6 +21,10 @@ pub spec fn Booking.covers(self, day: Day, minute: Int) -> Bool {
 }
 
 pub fn Booking.clashes_with(self, other: Booking) -> Bool {
+  // They clash just if they share a minute, so one may start as the other ends.
+  spec later_start = max(@start, other.start)
+  claim result == (@covers(@day, later_start) and other.covers(@day, later_start))
+
   @day == other.day and @start < other.end and other.start < @end
 }
 
@@ -41,6 +45,8 @@ pub fn Mistake.message(self) -> Text {
 
 // Reads one pitch's week, such as "Tue 18-19:30, Sat 14:00-16:00".
 pub fn parse_list(text: Str) -> List<Booking> {
+  claim if succeeds { are_separate(result) }
+
   var bookings = List<Booking>()
   for entry in text.split(',') {
     if entry.is_blank() { continue }
@@ -52,7 +58,15 @@ pub fn parse_list(text: Str) -> List<Booking> {
 }
 
 // An hour that's booked twice would count as two hours of wear.
+pub fn are_separate(bookings: [Booking]) -> Bool {
+  every j in 0..bookings.size {
+    every i in 0..j { not bookings[i].clashes_with(bookings[j]) }
+  }
+}
+
 pub fn check_week(bookings: [Booking]) {
+  claim succeeds == are_separate(bookings)
+
   for index, booking in bookings {
     if bookings[..index].first_where(earlier => earlier.clashes_with(booking)) is some(clash) {
       fail Mistake.booked_twice(clash, booking)

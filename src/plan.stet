@@ -1,6 +1,7 @@
 // All that the club has planned: one field, and the layouts that it's choosing between. Every
 // change goes through here, and one that would make a layout unsafe is refused.
 import ./bill { Bill }
+import ./booking
 import ./field { Field }
 import ./pitch { Name, Pitch }
 import ./placement { Conflict, fits, is_safe }
@@ -21,9 +22,14 @@ pub type Plan {
   pub posts: Posts,
 } where current < layouts.size
   claim are_safe(@field, @layouts)
+  claim have_separate_bookings(@layouts)
 
 spec fn are_safe(field: Field, layouts: [Layout]) -> Bool {
   every layout in layouts { is_safe(field, layout.pitches) }
+}
+
+fn have_separate_bookings(layouts: [Layout]) -> Bool {
+  layouts.all(layout => layout.pitches.all(pitch => booking.are_separate(pitch.bookings)))
 }
 
 pub data Refusal { layout: Text, pitch: Text, conflict: Conflict }
@@ -53,7 +59,7 @@ pub fn Plan.restore(
   rates: Rates,
   posts: Posts,
 ) -> Plan {
-  require current < layouts.size
+  require current < layouts.size, have_separate_bookings(layouts)
 
   claim succeeds == are_safe(field, layouts)
   claim if succeeds {
@@ -108,7 +114,7 @@ pub fn with_pitch(pitches: [Pitch], index: Size, pitch: Pitch) -> List<Pitch> {
 
 // Adds a pitch to the current layout, or changes one.
 pub fn Plan.place(edit self, index: Size, pitch: Pitch) {
-  require index <= @pitches().size
+  require index <= @pitches().size, booking.are_separate(pitch.bookings)
 
   claim succeeds == fits(old @field, (old self).pitches(), index, pitch)
   claim if succeeds { @pitches() == placed((old self).pitches(), index, pitch) }
