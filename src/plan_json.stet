@@ -1,4 +1,6 @@
 // The form in which a plan is saved.
+part proofs/plan_json
+
 import json { Json }
 import ./booking
 import ./field { Field, Square }
@@ -26,7 +28,14 @@ data Run { count: RunLength, square: Square }
 
 pub data Damaged { reason: Text }
 
+// With the claims of `encode` and `decode`, this shows that every plan comes back as it was saved.
+pub spec fn spells(bytes: [u8], plan: Plan) -> Bool {
+  any saved: SavedPlan { json.spells(bytes, saved) and saved.describes(plan) }
+}
+
 pub fn encode(plan: Plan) -> Text {
+  claim spells(result, plan)
+
   json.encode(SavedPlan {
     season: plan.season,
     rates: plan.rates,
@@ -41,6 +50,10 @@ pub fn encode(plan: Plan) -> Text {
 
 // A file may have been edited by hand, so it's held to the same rules as what's typed.
 pub fn decode(bytes: [u8]) -> Plan {
+  claim every plan: Plan {
+    if spells(bytes, plan) { succeeds and result == plan }
+  }
+
   saved = json.decode_saved<SavedPlan>(bytes) catch e { fail Damaged { reason: "{e}" } }
   if saved.current >= saved.layouts.size {
     fail Damaged { reason: "its current layout is missing" }
@@ -55,6 +68,12 @@ pub fn decode(bytes: [u8]) -> Plan {
   }
 
   field = field_of(saved)
+  prove every plan: Plan {
+    if saved.describes(plan) { field == plan.field }
+  } by {
+    same_squares_same_field(squares_in(saved.ground), field, plan.field)
+  }
+
   Plan.restore(
     saved.season, field, saved.layouts, saved.current, saved.rates, saved.posts,
   ) catch refusal {
@@ -89,35 +108,6 @@ fn add_square(edit runs: List<Run>, square: Square) {
   } else {
     runs.push(Run { count: 1, square })
   }
-}
-
-spec fn squares_in(runs: [Run]) -> [Square] {
-  claim result.size == runs.sum(run => run.count)
-
-  last = runs.last() else return []
-  squares_in(runs[..runs.size - 1]) + range_list(0, last.count).map(_ => last.square)
-}
-
-// Whether these are the field's squares, row by row.
-spec fn lists(squares: [Square], field: Field) -> Bool {
-  squares.size == field.width * field.height and starts_field(squares, field)
-}
-
-spec fn starts_field(squares: [Square], field: Field) -> Bool {
-  every y in 0..field.height {
-    every x in 0..field.width {
-      y * field.width + x >= squares.size or squares[y * field.width + x] == field.rows[y].value[x]
-    }
-  }
-}
-
-proof fn rows_join(field: Field, rows: Int) {
-  require 0 <= rows <= field.height
-
-  spec joined = field.rows[..rows].flat_map(row => row.value)
-  claim joined.size == field.width * rows and starts_field(joined, field)
-
-  if rows > 0 { rows_join(field, rows - 1) }
 }
 
 fn field_of(saved: SavedPlan) -> Field {
