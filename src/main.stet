@@ -25,6 +25,8 @@ data Options {
 
 Options is cli.Cli { file as "FILE" }
 
+claim never uses files except [PlanFile.open, PlanFile.save]
+
 // How long the program has to finish after a signal such as SIGTERM.
 const time_to_stop = 5s
 const save_interval = 500ms
@@ -69,6 +71,8 @@ fn edit_plan(take file: PlanFile, path: Path) -> u8 {
 }
 
 fn print_report(file: PlanFile, path: Path) -> u8 {
+  claim never uses files
+
   plan = file.plan else return io.report(1, "pitch-planner: {io.error(path, :missing)}")
   Console.print(report.text(plan).trim_end())
   0

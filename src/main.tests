@@ -59,6 +59,13 @@ test "a file that isn't a plan is left alone" {
   expect Log.lines.any(line => line.contains("isn't a valid plan"))
 }
 
+test "a file that can't be opened isn't taken for a missing one" {
+  run_as_written()
+  io.make_folders("club.json")
+  expect main() == 1 and Stdout.out.is_empty()
+  expect Log.lines.any(line => line.contains("club.json"))
+}
+
 test "--print needs a plan, but no terminal" {
   Terminal.attached = false
   Env.arguments.push("--print")

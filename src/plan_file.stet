@@ -13,6 +13,15 @@ pub type PlanFile {
 }
 
 pub fn PlanFile.open(path: Path) -> PlanFile {
+  claim never uses files except [files.read]
+
+  // Only a PlanFile can save, and there's none for a file that couldn't be read as a plan.
+  claim if succeeds {
+    file_changes.snapshot never failed and plan_json.decode never failed
+  }
+
+  claim if succeeds { result.contents is none or plan_json.decode returned _ }
+
   contents = file_changes.snapshot(path).bytes
   plan = if contents is some(bytes) { some(plan_json.decode(bytes)) } else { none }
   PlanFile { plan, contents, last_attempt: contents }
@@ -20,6 +29,25 @@ pub fn PlanFile.open(path: Path) -> PlanFile {
 
 // Fails if someone else has changed the file, since saving would erase their work.
 pub fn PlanFile.save(edit self, path: Path, plan: Plan) {
+  claim never uses files except [file_changes.snapshot, file_changes.Snapshot.replace_if_unchanged]
+
+  // It writes the whole plan, and only over what this run has read or written.
+  claim before file_changes.Snapshot.replace_if_unchanged(replaced, _, bytes) {
+    plan_json.spells(bytes, plan)
+      and (replaced.bytes == old @contents or replaced.bytes == old @last_attempt)
+  }
+
+  claim @contents == old @contents
+    or @contents == old @last_attempt
+    or (@contents is some(bytes) and plan_json.spells(bytes, plan))
+  claim @last_attempt == old @last_attempt
+    or (@last_attempt is some(bytes) and plan_json.spells(bytes, plan))
+
+  // A write that failed is never taken for a save.
+  claim if succeeds { @plan == plan }
+  claim @plan is none or @plan == old @plan or file_changes.Snapshot.replace_if_unchanged returned _
+  claim if file_changes.Snapshot.replace_if_unchanged failed _ { @plan is none }
+
   if @plan == plan { return }
 
   found = file_changes.snapshot(path)

@@ -34,3 +34,13 @@ test "whatever the disk does, the file holds a whole plan and can be saved again
   file.save("club.json", last)
   expect PlanFile.open("club.json").plan == last
 }
+
+test "someone else's change is refused however often the save is tried" {
+  var ours = PlanFile.open("club.json"), theirs = PlanFile.open("club.json")
+  theirs.save("club.json", plan_of([junior(3, 3)]))
+  for _ in 0..3 {
+    expect ours.save("club.json", plan_of([])) fails io.Error { reason: :changed, .. }
+  }
+
+  expect PlanFile.open("club.json").plan == plan_of([junior(3, 3)])
+}
