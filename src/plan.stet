@@ -23,6 +23,13 @@ pub type Plan {
 } where current < layouts.size
   claim are_safe(@field, @layouts)
   claim have_separate_bookings(@layouts)
+  // Trying layouts out doesn't touch the ground, or move the season on.
+  claim every method except [set_field, end_season] { @field == old @field }
+  claim every method except [end_season] { @season == old @season }
+  // A layout that isn't showing is left alone.
+  claim every method except [remove_layout] {
+    every index, layout in old @layouts { index == old @current or @layouts.get(index) == layout }
+  }
 
 spec fn are_safe(field: Field, layouts: [Layout]) -> Bool {
   every layout in layouts { is_safe(field, layout.pitches) }
@@ -130,6 +137,8 @@ pub fn Plan.place(edit self, index: Size, pitch: Pitch) {
 pub fn Plan.remove_pitch(edit self, index: Size) {
   require index < @pitches().size
 
+  claim @pitches() == (old self).pitches().without(index)
+
   @layouts[@current].pitches.remove(index)
 }
 
@@ -139,6 +148,8 @@ pub fn Plan.switch_layout(edit self, step: Int) {
 
 // Adds a copy of the current layout, and switches to it.
 pub fn Plan.copy_layout(edit self) {
+  claim @layouts[..@current] == old @layouts and @pitches() == (old self).pitches()
+
   var number = @layouts.size + 1
   while @layouts.any(layout => layout.name == "Layout {number}") { number += 1 }
   @layouts.push(Layout { name: "Layout {number}", pitches: @pitches() })
@@ -149,6 +160,8 @@ pub fn Plan.rename_layout(edit self, name: Name) { @layouts[@current].name = nam
 
 pub fn Plan.remove_layout(edit self) {
   require @layouts.size > 1
+
+  claim @layouts == (old @layouts).without(old @current)
 
   removed = replace(edit @current, max(@current - 1, 0))
   @layouts.remove(removed)
