@@ -126,11 +126,9 @@ fn field_of(saved: SavedPlan) -> Field {
   for done, run in saved.ground {
     spec before = squares_in(saved.ground[..done])
 
-    invariant field.width == saved.width and field.height == saved.height
     invariant start == before.size and starts_field(before, field)
 
     for at in start..start + run.count {
-      invariant field.width == saved.width and field.height == saved.height
       invariant starts_field(before + range_list(0, at - start).map(_ => run.square), field)
 
       field.set(at % saved.width, at / saved.width, run.square)

@@ -59,18 +59,7 @@ fn add_footprint(edit total: List<List<Int>>, footprint: [List<Int>], pitch: Pit
     }
   }
 
-  for done, row in footprint {
-    invariant total.size == old total.size
-    invariant every y in 0..total.size {
-      if pitch.y <= y < pitch.y + done {
-        is_sum(total[y], (old total)[y], footprint[y - pitch.y], pitch.x, times)
-      } else {
-        total[y] == (old total)[y]
-      }
-    }
-
-    add_row(edit total[pitch.y + done], row, pitch.x, times)
-  }
+  for y, row in footprint { add_row(edit total[pitch.y + y], row, pitch.x, times) }
 }
 
 fn add_row(edit total: List<Int>, amounts: [Int], left: Size, times: Int) {
@@ -104,7 +93,6 @@ fn Search.best_shift(self) -> Proposal? {
     }
 
     for east in -reach..reach + 1 {
-      invariant every found in proposals { found.shift.index == @index and found.is_right(@plan) }
       invariant every tried: Shift {
         if tried.index == @index
             and (tried.south < south or (tried.south == south and tried.east < east)) {

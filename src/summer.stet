@@ -36,17 +36,13 @@ pub fn repair(field: Field, pitches: [Pitch], rates: Rates) -> Field {
   total = wear.forecast(field, pitches, rates)
   var repaired = field
   for y, row in field.rows {
-    invariant repaired.width == field.width and repaired.height == field.height
     invariant every j in 0..y {
       every i in 0..field.width {
         becomes(field.rows[j].value[i], total[j][i], rates, repaired.rows[j].value[i])
       }
     }
 
-    spec before = repaired
     for x, square in row.value {
-      invariant repaired.width == field.width and repaired.height == field.height
-      invariant every j in 0..y { repaired.rows[j] == before.rows[j] }
       invariant every i in 0..x {
         becomes(row.value[i], total[y][i], rates, repaired.rows[y].value[i])
       }

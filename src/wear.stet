@@ -57,7 +57,6 @@ pub fn forecast_row(field: Field, pitches: [Pitch], rates: Rates, y: Size) -> Li
 
   var row = field.rows[y].value.map(square => square.damage() * rates.turf_life * 60)
   for done, pitch in pitches {
-    invariant row.size == field.width
     invariant every x in 0..field.width { row[x] == total_at(field, pitches[..done], rates, x, y) }
 
     add_to_row(edit row, y, pitch, rates)

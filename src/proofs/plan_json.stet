@@ -45,9 +45,4 @@ proof fn same_squares_same_field(squares: [Square], a: Field, b: Field) {
   require a.width == b.width, a.height == b.height, lists(squares, a), lists(squares, b)
 
   claim a == b
-
-  prove every y in 0..a.height { a.rows[y].value == b.rows[y].value } by {
-    prove every x in 0..a.width { y * a.width + x < squares.size }
-    prove every x in 0..a.width { a.rows[y].value[x] == b.rows[y].value[x] }
-  }
 }

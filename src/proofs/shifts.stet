@@ -58,13 +58,6 @@ proof fn gain_is_local(plan: Plan, shift: Shift, moved: Pitch, other_wear: [List
     gain_in_row(plan, shift.index, moved, other_wear, y)
   }
 
-  prove every n in 0..=plan.field.height {
-    range_list(0, n).sum(y => bill.worn_in_row(plan.field, plan.pitches(), plan.rates, y))
-        - range_list(0, n).sum(y => bill.worn_in_row(plan.field, after, plan.rates, y))
-      == range_list(0, n).sum(y => lost_in_row(pitch, plan.rates, other_wear, y))
-        - range_list(0, n).sum(y => lost_in_row(moved, plan.rates, other_wear, y))
-  }
-
   nothing_is_lost_to_the_south(pitch, plan.rates, other_wear, plan.field.height)
   nothing_is_lost_to_the_south(moved, plan.rates, other_wear, plan.field.height)
 }
