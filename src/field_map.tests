@@ -1,4 +1,5 @@
-import ./samples { junior }
+import ./samples { junior, plan_of }
+import ./screens { after_keys }
 
 const corner = Point { x: 0, y: 0 }
 
@@ -33,4 +34,21 @@ test "a pitch is drawn with its name, its margin and the turf that it wears out"
     "#  ╎ ╚═══════════════════════╝ ╎ #",
     "#  ╰╌╌╌╌╌╌╌╌╌╌╌╌╌╌╌╌╌╌╌╌╌╌╌╌╌╌╌╯ #",
   ]
+}
+
+test "each shade starts at the wear that the legend gives" {
+  var field = Field.new(8, 1)
+  for x, damage in [24, 25, 49, 50, 74, 75, 99, 100] { field.set(x, 0, :grass(damage)) }
+  scene = Scene { field, pitches: [], rates: Rates {}, focus: corner }
+  expect picture(scene, (18, 3))[1] == "#  ····░░░░▒▒▒▒▓▓#"
+}
+
+test "the map marks as many squares as the bill has, but hides this season's wear for drawing" {
+  var plan = plan_of([Pitch { ..junior(44, 26, "Sat 10-12"), length: 12, width: 8 }])
+  plan.rates.turf_life = 30
+
+  // At the closest zoom a square has two columns, and the legend has one more mark.
+  expect plan.bill().squares > 0
+  expect after_keys(plan, "zz").screen.count("▓") == 2 * plan.bill().squares + 1
+  expect after_keys(plan, "zzd").screen.count("▓") == 1
 }

@@ -1,3 +1,4 @@
+import ./rates { Rates }
 import ./samples { junior, plan_of }
 import ./screens { after_keys, escape }
 
@@ -31,6 +32,14 @@ test "each layout has its own figure for the turf that's paid for twice" {
     Layout 1        1       99 m²       44 m²  1,237.50   +362.50
     Layout 2        1       70 m²       14 m²    875.00  cheapest
     """)
+}
+
+test "the costs are at the club's own rates, which are stated" {
+  // Half the weeks, on turf with half the life, wear out the same squares.
+  var plan = two_layouts()
+  plan.rates = Rates { turf_price: 9.90, season_weeks: 15, turf_life: 60 }
+  expect text(plan).contains("44 m²        0 m²  435.60")
+  expect text(plan).contains("Turf costs 9.90 per m², and the season has 15 weeks.")
 }
 
 test "each corner is measured from both posts" {

@@ -47,3 +47,10 @@ test "ending a season is confirmed first, and can be undone" {
   expect after_keys(plan, "E").screen.contains("44 m²")
   expect after_keys(plan, each("E{escape}", "Eyu")).app.plan == plan
 }
+
+test "the confirmation gives the name and the bill of the layout that's showing" {
+  plan = plan_of([junior(10, 10, "Sat 10-16"), junior(55, 10, "Sat 10-16")])
+  screen = after_keys(plan, "nxE").screen
+  expect screen.contains("Layout 2 counts as the one that was played.")
+  expect screen.contains("44 m² of turf is replaced, for 550.00.")
+}
