@@ -29,6 +29,13 @@ test "damage is swept over a fence, and only grass removes it" {
   expect after_keys(plan_of([]), "dfg").app.plan == plan_of([])
 }
 
+test "no kind of turf is painted over a fence or a path" {
+  (ground, obstacle) = each(("f", Square.fence), ("p", Square.path))
+  (key, turf) = each(("0", Square.grass(0)), ("w", Square.grass(100)), ("n", Square.new_turf))
+  field = after_keys(plan_of([]), "d{ground}hbll{key}").app.plan.field
+  expect [49, 50, 51].map(x => field.at(x, 30)) == [turf, obstacle, turf]
+}
+
 test "the cursor stops at the edge of the field" {
   expect after_keys(plan_of([]), "dLLLLLLKKKKw").app.plan.field.at(99, 0) == :grass(100)
 }

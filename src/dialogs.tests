@@ -12,6 +12,24 @@ test "a new pitch is described, and then put down" {
   ]
 }
 
+test "each format starts at its usual size" {
+  (digit, length, width) = each((1, 100, 64), (2, 82, 50), (3, 73, 46), (4, 55, 37), (5, 37, 27))
+  pitch = after_keys(Plan.new(Field.new(110, 70)), "a{digit}\r\r").app.plan.pitches()[0]
+  expect pitch.length == length and pitch.width == width and pitch.margin == 3
+}
+
+test "editing one of a pitch's details leaves the others as they were" {
+  pitch = Pitch {
+    ..junior(10, 10, "Tue 18-19:30, Sat 9:05-24"),
+    margin: 7,
+    pattern: :shooting_second,
+    direction: :north_south,
+  }
+
+  expect after_keys(plan_of([pitch]), "e\t\t\t\t{clear}30\r").app.plan.pitches()
+    == [Pitch { ..pitch, width: 30 }]
+}
+
 test "a new pitch starts clear of the games that are on at the same time" {
   app = after_keys(plan_of([junior(3, 3, "Sat 9-10")]), "a5\tsat 9-10\r\r").app
   expect app.selected == 1 and app.plan.pitches()[1].x == 43

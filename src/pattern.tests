@@ -4,6 +4,14 @@ test "a match wears the goalmouth most, then the centre circle, the spine and th
     == [99, 71, 54, 29, 10]
 }
 
+test "training wears a pitch evenly, and shooting wears one goalmouth" {
+  squares = [(0, 32), (99, 32), (50, 32), (25, 32), (0, 0)]
+  (pattern, expected) =
+    each((Pattern.training, [49, 49, 39, 34, 30]), (Pattern.shooting_first, [99, 9, 9, 9, 5]))
+  expect squares.map(((along, across)) => Int(pattern.intensity(100, 64, along, across)))
+    == expected
+}
+
 test "turning a pitch round swaps the goal that's shot at, and changes nothing else" (
   length: Side,
   width: Side,

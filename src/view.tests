@@ -1,7 +1,7 @@
 import ./geometry { Point }
 import ./plan_json
 import ./samples { junior, plan_of }
-import ./screens { after_keys, clear, down, escape, right, shift_right, up }
+import ./screens { after_keys, clear, down, escape, right, shift_right, shift_tab, up }
 
 test "the screen shows the bill and the selected pitch" {
   screen = after_keys(plan_of([junior(10, 10), junior(50, 20, "Sat 10-16")]), "\t").screen
@@ -37,6 +37,7 @@ test "a pitch turns about its middle, and two turns bring it back" {
 
 test "a pitch can be carried over another game, but not put down on it" {
   plan = plan_of([junior(3, 3, "Sat 10-12"), junior(43, 3, "Sat 11-13")])
+  expect after_keys(plan, "l").screen.contains("too close to Minis")
   refused = after_keys(plan, "l\r")
   expect refused.app.plan == plan and refused.app.mode is :moving(_)
   expect refused.screen.contains("too close to Minis, which plays Sat 11:00-13:00")
@@ -54,6 +55,28 @@ test "a copy of a layout is changed without touching the original" {
   plan = after_keys(plan_of([junior(10, 10)]), "nL\rr{clear}Further east\r]").app.plan
   expect plan.layouts.map(layout => layout.name) == ["Layout 1", "Further east"]
   expect plan.pitches() == [junior(10, 10)] and plan.layouts[1].pitches == [junior(20, 10)]
+}
+
+test "layouts are switched both ways, and that isn't a step to undo" {
+  plan = plan_of([junior(10, 10)])
+  expect after_keys(plan, "nn[").app.plan.current == 1
+    and after_keys(plan, "nn]").app.plan.current == 0
+  expect after_keys(plan, "n[]u").app.plan == plan
+}
+
+test "a layout with fewer pitches still has one selected" {
+  outcome = after_keys(plan_of([junior(10, 10), junior(50, 10)]), "nx[\t]")
+  expect outcome.app.selected_pitch() == junior(50, 10) and outcome.screen.contains("Pitch 1 of 1")
+}
+
+test "it's the selected pitch that's moved, edited or removed" {
+  (first, second) = (junior(10, 10), junior(30, 10))
+  plan = plan_of([first, second, junior(50, 10)])
+  to_third = each("\t\t", shift_tab)
+  expect after_keys(plan, "{to_third}j\r").app.plan.pitches() == [first, second, junior(50, 11)]
+  expect after_keys(plan, "{to_third}e\tSat 9-10\r").app.plan.pitches()
+    == [first, second, junior(50, 10, "Sat 9-10")]
+  expect after_keys(plan, "{to_third}x").app.plan.pitches() == [first, second]
 }
 
 test "any layout but the last one left can be removed, and a new one gets a free name" {
