@@ -24,12 +24,23 @@ pub type Field {
 
 pub fn Field.new(width: Side, height: Side) -> Field {
   claim result.width == width and result.height == height
+  claim every row in result.rows {
+    every square in row.value { square is :grass(0) }
+  }
 
   Field { width, height, rows: List.filled(height, Frozen.of(List.filled(width, Square.grass(0)))) }
 }
 
 // The north-west corner stays where it is, and any new ground is fresh grass.
 pub fn Field.resized(self, width: Side, height: Side) -> Field {
+  claim result.width == width and result.height == height
+  claim every y in 0..height {
+    every x in 0..width {
+      result.rows[y].value[x]
+        == if x < @width and y < @height { @rows[y].value[x] } else { :grass(0) }
+    }
+  }
+
   var resized = Field.new(width, height)
   for y in 0..min(height, @height) {
     for x in 0..min(width, @width) { resized.set(x, y, @at(x, y)) }
