@@ -125,6 +125,8 @@ pub fn App.turn_pitch(edit self) {
 pub fn App.put_down(edit self) {
   :moving(held) = @mode else return
   var changed = @plan
+
+  // allow(slow-guard): it only compares one pitch's bookings.
   changed.place(held.index, held.pitch) catch refusal {
     return @warn("Not here. {refusal.conflict.message(refusal.pitch)}")
   }

@@ -116,6 +116,8 @@ pub fn apply(edit plan: Plan, suggestion: Suggestion) {
   }
 
   pitch = suggestion.shift.moved_pitch(plan) else panic("the suggestion was made for this plan")
+
+  // allow(slow-guard): it only compares one pitch's bookings.
   plan.place(suggestion.shift.index, pitch)
 }
 
