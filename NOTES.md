@@ -21,9 +21,10 @@
 - All layouts share the field, its damage, the posts and the rates. A fence, a path or a smaller field is refused if it would cut into any layout.
 - A pitch may be carried anywhere, but only put down where it fits. A move that hasn't been put down isn't saved.
 - Turf that's drawn as worn out is on the bill even if no pitch covers it.
-- A suggestion moves one pitch by up to 5 m along each axis, and never turns it. Up to nine are listed, one for each pitch, and of two shifts that save as much the shorter is offered. They only look at this season's bill.
+- A suggestion moves one pitch by up to 5 m along each axis, and never turns it. Up to nine are listed, one for each pitch, and of two shifts that save as much the shorter, in a straight line, is offered. They only look at this season's bill.
 - Ending a season counts the layout that's showing as the one that was played. Damage is carried over in whole percents, rounded down.
 - Amounts have no currency sign. The price of a square includes laying it.
 - A corner is marked `*` if its tapes are within 15 degrees of being in line.
 - Undo goes back to the start of this run. Switching layouts isn't a step to undo.
+- A plan that's only looked at isn't written again, unless another layout is switched to.
 - If the file was changed by someone else, it isn't overwritten. A plan that can't be saved on quitting is printed instead, and the exit code is 1.

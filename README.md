@@ -27,12 +27,40 @@ Press `E` and `y` to play a season, and the next bill is 16,012.50. Press `n`, `
 The field is made of 1 m squares. The busiest square of a goalmouth lasts 120 hours of matches, unless you set another figure, and a pitch's pattern says how much more slowly its other squares wear. A square is replaced if last season's damage and this season's wear come to 100%. "Paid for twice" counts the squares to replace that were new last summer.
 
 ## What's proved
+**Safety**
 - In every layout, even one that was read from an edited file, two pitches that are in use in the same minute never overlap, and neither is in the other's margin.
 - No pitch or margin covers a fence or a path, or leaves the field.
-- A square's wear is its damage plus the wear from each pitch on it. How much a pattern puts on each square, and the wear at which turf gives out, are only tested.
-- The bill is the price times the number of worn-out squares, each counted once.
-- Each suggested shift is allowed, and making it lowers the bill by just the saving that was quoted. This holds because every shift that the search finds is checked against the whole bill before it's offered. That the search finds each pitch's best shift is only tested, against trying every move.
-- Over the summer, a square becomes new turf just if it was worn out, and none starts the next season worn out. Applying that to the whole field is only tested.
-- A tape length is rounded to the nearest centimetre. That it runs from the right post to the right corner, on the side that's given, is only tested.
 
-The screen, the keys, the forms, the report, saving and loading are only tested. Those tests include a failing disk, two people saving at once, and the largest field, of 1,000 by 1,000 m. With 234 pitches on that field, a key takes about a third of a second.
+**The bill**
+- A square's wear is its damage plus the wear from each pitch on it. How much a pattern puts on each square, and the exact wear at which turf gives out, are only tested.
+- The bill is the price times the number of worn-out squares, each counted once. Away from the booked pitches, it only has turf that's already 100% worn.
+- "Paid for twice" is the number of those squares that are new turf. Straight after a season has ended, they're just the ones that are on both seasons' bills, wherever the pitches are moved.
+
+**Shifts**
+- Each suggested shift is allowed, and making it lowers the bill by just the saving that was quoted.
+- No allowed move of that pitch by up to 5 m each way saves more, or saves as much and is shorter.
+- The list has at most one shift for each pitch, with the largest saving first. A pitch that could save anything is only left out for nine that save at least as much.
+
+**Changing the plan**
+- Ending a season wears the field by the layout that's showing. Just the squares on its bill become new turf. Other grass keeps its wear, less the club's regrowth and rounded down, so none starts the next season worn out. Fences, paths, layouts, posts and rates stay as they were.
+- Changing or removing one layout leaves the others and the ground alone. A resized field keeps every square that's still inside it.
+
+**Tapes**
+- Each length runs from its post to the corner of the pitch's lines, rounded to the nearest centimetre, and the corner is on the side that's given. The diagonal and the distance between the posts are right to the nearest centimetre too.
+- The two exact lengths and the side fit only one place. That the rounded ones meet within 5 cm of it, unless the corner is marked `*`, is only tested, and so is that mark.
+
+**The file**
+- The text that's written for a plan reads back as the same plan.
+- Opening fails if the file can't be read as a plan. A save only asks to replace what this run has read or tried to write, a failed write is never taken for a save, and no other code touches a file. What the disk then does is only tested.
+
+The proofs are about calls that finish. They don't rule out a panic, or running out of memory, and they rely on the claims of Stet's standard library, such as those for JSON and sorting.
+
+## What's checked as it runs
+- That one pitch's own bookings don't overlap is checked when they're typed, when a file is read, and on every call that puts a pitch down. Given those checks, it's proved of every plan.
+- Indexes, ranges and sums that the compiler couldn't prove safe are checked, and panic if they're wrong. On the screen, a panic undoes the key that caused it.
+
+## What's only tested
+The proofs stop at the figures, so these are only tested:
+- The screen, the keys, the forms and the report, including that each figure is shown in its place and that each key acts on the right pitch.
+- When the plan is saved: within a second of each change, on quitting and on a signal. Those tests include a failing disk, a crash or a power cut in the middle of a save, and two people with the same file open.
+- The largest field, of 1,000 by 1,000 m. With 234 pitches on it, a key takes about a third of a second.
