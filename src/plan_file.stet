@@ -20,7 +20,15 @@ pub fn PlanFile.open(path: Path) -> PlanFile {
     file_changes.snapshot never failed and plan_json.decode never failed
   }
 
-  claim if succeeds { result.contents is none or plan_json.decode returned _ }
+  claim if succeeds {
+    any file_changes.snapshot(_, _) returned found {
+      result.contents == found.bytes and result.last_attempt == found.bytes
+    }
+  }
+
+  claim if succeeds and result.contents is some(bytes) {
+    any plan_json.decode(source) returned decoded { source == bytes and result.plan == decoded }
+  }
 
   contents = file_changes.snapshot(path).bytes
   plan = if contents is some(bytes) { some(plan_json.decode(bytes)) } else { none }
