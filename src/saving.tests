@@ -1,6 +1,7 @@
 // These tests run the real main on a simulated machine, where it can be killed and the power can
 // fail.
 import unix { SignalKind }
+import extra/tui
 import server/scenarios { HostProcess, power_loss, read_file, start_command, wait, write_file }
 import ./main
 import ./plan { Plan }
@@ -17,6 +18,12 @@ fn start_planner() -> HostProcess { start_command("club.json", has_terminal: tru
 fn type_and_wait(planner: HostProcess, keys: Str, time: Duration = 1s) {
   planner.type_text(keys)
   wait(time)
+}
+
+fn screen_of(planner: HostProcess) -> Text {
+  var pane = tui.Pane.new(80, 24, 0)
+  _ = pane.push(planner.terminal_output())
+  pane.frame(0).text()
 }
 
 test "each change is saved within a second, to a new file or an old one" with scenarios {
@@ -101,5 +108,22 @@ test "a plan that's only looked at isn't written again" with scenarios {
     type_and_wait(planner, "zp")
     type_and_wait(planner, "qq")
     expect planner.exit_code() == 0 and read_file("club.json") == edited_by_hand
+  })
+}
+
+test "\"Not saved\" doesn't hide a form's message, and goes once the plan is saved" with scenarios {
+  scenarios.run(main.main, autostart: false, () => {
+    original = plan_json.encode(plan_with_pitch_at(10))
+    write_file("club.json", original)
+    planner = start_planner()
+    wait(1s)
+    write_file("club.json", "someone else's")
+    type_and_wait(planner, "l\re\t, Someday\r")
+    expect screen_of(planner).contains("Not saved")
+    expect screen_of(planner).contains("isn't a day")
+
+    write_file("club.json", original)
+    wait(1s)
+    expect plan_on_disk() == plan_with_pitch_at(11) and not screen_of(planner).contains("Not saved")
   })
 }
