@@ -127,3 +127,39 @@ test "\"Not saved\" doesn't hide a form's message, and goes once the plan is sav
     expect plan_on_disk() == plan_with_pitch_at(11) and not screen_of(planner).contains("Not saved")
   })
 }
+
+type Step = move_east | move_west | press_tab | change_the_file | put_the_file_back
+
+test "the screen says \"Not saved\" for just as long as a change isn't saved" with scenarios {
+  steps = [each(Step.all), each(Step.all), each(Step.all)]
+  scenarios.run(main.main, autostart: false, () => {
+    var shown_x: u8 = 20, saved_x: u8 = 20, is_ours = true
+    theirs = plan_with_pitch_at(50)
+    write_file("club.json", plan_json.encode(plan_with_pitch_at(saved_x)))
+    planner = start_planner()
+    wait(1s)
+    for step in steps {
+      match step {
+        :move_east => {
+          type_and_wait(planner, "l\r")
+          shown_x += 1
+        }
+        :move_west => {
+          type_and_wait(planner, "h\r")
+          shown_x -= 1
+        }
+        :press_tab => type_and_wait(planner, "\t", 50ms)
+        :change_the_file | :put_the_file_back => {
+          is_ours = step is :put_the_file_back
+          written = if is_ours { plan_with_pitch_at(saved_x) } else { theirs }
+          write_file("club.json", plan_json.encode(written))
+          wait(1s)
+        }
+      }
+
+      if is_ours { saved_x = shown_x }
+      expect plan_on_disk() == if is_ours { plan_with_pitch_at(saved_x) } else { theirs }
+      expect screen_of(planner).contains("Not saved") == (shown_x != saved_x)
+    }
+  })
+}
