@@ -31,17 +31,23 @@ claim never uses files except [PlanFile.open, PlanFile.save]
 const time_to_stop = 5s
 const save_interval = 500ms
 
-type State { app: App, file: PlanFile }
+type State { app: App, file: PlanFile, save_failure: Text? = none }
+
+fn State.keep_saved(edit self, path: Path) {
+  if @file.plan == @app.plan and @save_failure is none { return }
+  if ui.every("save", save_interval) {
+    @save_failure = none
+    @file.save(path, @app.plan) catch e { @save_failure = "{e}" }
+  }
+}
 
 // Takes over the terminal, runs the view until it ends, and then puts the terminal back.
 fn run_on_screen(edit state: State, path: Path) -> ui.Ending {
   (ending, received) = terminal.full_screen(time_to_stop, screen => with ScreenIo = screen.io() {
     options = ui.Options { uses_alt: false, uses_mouse: false }
     ui.run(edit state, options, (edit draft, edit provider) => with ui.View = edit provider {
-      view.show(edit draft.app)
-      if draft.file.plan != draft.app.plan and ui.every("save", save_interval) {
-        draft.file.save(path, draft.app.plan) catch e { draft.app.warn("Not saved: {e}") }
-      }
+      view.show(edit draft.app, draft.save_failure)
+      draft.keep_saved(path)
     })
   })
 

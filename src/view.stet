@@ -11,8 +11,9 @@ import ./sidebar
 
 const help: Str = embed "help.txt"
 const sidebar_columns = 25
+const warning_style = Style { color: :red, bold: true }
 
-pub fn show(edit app: App) {
+pub fn show(edit app: App, save_failure: Text? = none) {
   // A notice stays until the next key.
   ui.intercept_keys(_ => {
     app.notice = none
@@ -26,6 +27,7 @@ pub fn show(edit app: App) {
     map_and_sidebar(app)
   }
 
+  if save_failure is some(reason) { ui.text("Not saved: {reason}", style: warning_style) }
   notice_line(app)
   ui.key_help()
 
@@ -103,7 +105,7 @@ fn show_sidebar(app: App) {
 fn notice_line(app: App) {
   match app.notice else misplacement(app) {
     some(:news(message)) => ui.text(message, style: Style { color: :green })
-    some(:warning(message)) => ui.text(message, style: Style { color: :red, bold: true })
+    some(:warning(message)) => ui.text(message, style: warning_style)
     none => ui.label("")
   }
 }
