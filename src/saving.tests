@@ -163,3 +163,14 @@ test "the screen says \"Not saved\" for just as long as a change isn't saved" wi
     }
   })
 }
+
+test "a change isn't left unsaved while the program is suspended" with scenarios {
+  scenarios.run(main.main, autostart: false, () => {
+    write_file("club.json", plan_json.encode(plan_with_pitch_at(10)))
+    planner = start_planner()
+    type_and_wait(planner, "l\r", 200ms)
+    planner.signal(:stop)  // as Ctrl-Z does on a real terminal
+    wait(1m)
+    expect plan_on_disk() == plan_with_pitch_at(11)
+  })
+}
