@@ -7,7 +7,7 @@ import ./main
 import ./plan { Plan }
 import ./plan_json
 import ./samples { junior, plan_of }
-import ./screens { escape }
+import ./screens { after_keys, escape }
 
 fn plan_with_pitch_at(x: u8) -> Plan { plan_of([junior(x, 10, "Sat 10-16")]) }
 
@@ -172,5 +172,32 @@ test "a change isn't left unsaved while the program is suspended" with scenarios
     planner.signal(:stop)  // as Ctrl-Z does on a real terminal
     wait(1m)
     expect plan_on_disk() == plan_with_pitch_at(11)
+  })
+}
+
+// The next key may suspend the program, or keep it busy for seconds.
+test "every kind of change is saved before a hand can press the next key" with scenarios {
+  keys = each(
+    "l\r",
+    "t\r",
+    "x",
+    "a5\r\r",
+    "e!\r",
+    "n",
+    "nr!\r",
+    "n]",
+    "nX",
+    "dw",
+    "c0\r",
+    "Ey",
+    "Eys1",
+    "xnu",
+  )
+  scenarios.run(main.main, autostart: false, () => {
+    write_file("club.json", plan_json.encode(plan_with_pitch_at(10)))
+    planner = start_planner()
+    type_and_wait(planner, keys, 20ms)
+    expect plan_on_disk() == after_keys(plan_with_pitch_at(10), keys).app.plan
+    expect plan_on_disk() != plan_with_pitch_at(10)
   })
 }
