@@ -29,13 +29,16 @@ claim never uses files except [PlanFile.open, PlanFile.save]
 
 // How long the program has to finish after a signal such as SIGTERM.
 const time_to_stop = 5s
-const save_interval = 500ms
+
+// A change is saved at once, since the next key may suspend the program or keep it busy.
+const save_delay = 1ms
+const retry_delay = 500ms
 
 type State { app: App, file: PlanFile, save_failure: Text? = none }
 
 fn State.keep_saved(edit self, path: Path) {
   if @file.plan == @app.plan and @save_failure is none { return }
-  if ui.every("save", save_interval) {
+  if ui.every("save", if @save_failure is none { save_delay } else { retry_delay }) {
     @save_failure = none
     @file.save(path, @app.plan) catch e { @save_failure = "{e}" }
   }

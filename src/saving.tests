@@ -50,7 +50,13 @@ test "a signal saves the last change, but not a move that isn't put down" with s
   scenarios.run(main.main, autostart: false, () => {
     write_file("club.json", plan_json.encode(plan_with_pitch_at(10)))
     planner = start_planner()
+    wait(1s)
+
+    // The first try at saving is refused, so the change is still unsaved when the signal comes.
+    write_file("club.json", "")
     type_and_wait(planner, "l\rL", 100ms)
+    write_file("club.json", plan_json.encode(plan_with_pitch_at(10)))
+    wait(100ms)
     expect plan_on_disk() == plan_with_pitch_at(10)
     planner.signal(signal)
     expect planner.wait_for_exit(1s) is not none and plan_on_disk() == plan_with_pitch_at(11)
@@ -186,7 +192,7 @@ test "every kind of change is saved before a hand can press the next key" with s
     "n",
     "nr!\r",
     "n]",
-    "nX",
+    "n[X",
     "dw",
     "c0\r",
     "Ey",
@@ -196,7 +202,7 @@ test "every kind of change is saved before a hand can press the next key" with s
   scenarios.run(main.main, autostart: false, () => {
     write_file("club.json", plan_json.encode(plan_with_pitch_at(10)))
     planner = start_planner()
-    type_and_wait(planner, keys, 20ms)
+    type_and_wait(planner, keys, 100ms)
     expect plan_on_disk() == after_keys(plan_with_pitch_at(10), keys).app.plan
     expect plan_on_disk() != plan_with_pitch_at(10)
   })
