@@ -29,16 +29,15 @@ claim never uses files except [PlanFile.open, PlanFile.save]
 
 // How long the program has to finish after a signal such as SIGTERM.
 const time_to_stop = 5s
-
-// A change is saved at once, since the next key may suspend the program or keep it busy.
-const save_delay = 1ms
-const retry_delay = 500ms
+const retry_interval = 500ms
 
 type State { app: App, file: PlanFile, save_failure: Text? = none }
 
 fn State.keep_saved(edit self, path: Path) {
   if @file.plan == @app.plan and @save_failure is none { return }
-  if ui.every("save", if @save_failure is none { save_delay } else { retry_delay }) {
+
+  // The first try is made at once, since the next key may suspend the program or keep it busy.
+  if ui.after("save", 0ms) or ui.every("retry", retry_interval) {
     @save_failure = none
     @file.save(path, @app.plan) catch e { @save_failure = "{e}" }
   }
