@@ -75,3 +75,11 @@ test "--print needs a plan, but no terminal" {
   Fs.files["club.json"] = plan_json.encode(plan).into_bytes()
   expect main() == 0 and Stdout.out == report.text(plan)
 }
+
+test "Alt-B moves back a word in a form, and doesn't throw the form away" {
+  run_as_written()
+  Stdin.after(1s, "a5\x1bb\x1bbTop \r\r")
+  Stdin.after(2s, "\x03")
+  _ = main()
+  expect PlanFile.open("club.json").plan?.pitches().first()?.name == "Top Pitch 1"
+}
