@@ -3,6 +3,7 @@ import sockets { FakeSignals }
 import system { FakeDisk, FakeEnv, FakeLog, FakeStdin, FakeStdout }
 import unix { FakeTerminal }
 import ./samples { junior, plan_of }
+import ./screens { after_keys, clear, end, escape }
 
 with Env = FakeEnv { vars: Map(), arguments: ["club.json"] },
   Fs, Disk, FileInfo, FileControl = FakeDisk.new(),
@@ -82,4 +83,17 @@ test "Alt-B moves back a word in a form, and doesn't throw the form away" {
   Stdin.after(2s, "\x03")
   _ = main()
   expect PlanFile.open("club.json").plan?.pitches().first()?.name == "Top Pitch 1"
+}
+
+test "no letter that's pressed with Alt closes a form, or runs as a command" {
+  run_as_written()
+  (before, after) =
+    each(("", "n"), ("e", "{clear}Cubs\r"), ("r", "{clear}Old\r"), ("c", "{clear}120\r"))
+  letter = each("abcdefghijklmnopqrstuvwxyzEX".char_list())
+  plan = plan_of([junior(10, 10)])
+  Fs.files["club.json"] = plan_json.encode(plan).into_bytes()
+  Stdin.after(1s, "{before}{escape}{letter}{end}{after}")
+  Stdin.after(2s, "\x03")
+  expect main() == 130
+  expect PlanFile.open("club.json").plan == after_keys(plan, "{before}{after}").app.plan
 }

@@ -9,6 +9,7 @@ pub const down = "\x1b[B"
 pub const right = "\x1b[C"
 pub const shift_right = "\x1b[1;2C"
 pub const shift_tab = "\x1b[Z"
+pub const end = "\x1b[F"
 pub const clear = "\x15"  // Ctrl-U
 pub const escape = "\x1b"
 
