@@ -15,6 +15,7 @@ pub const escape = "\x1b"
 
 pub data Outcome { app: App, screen: Text }
 
+// The keys are pressed one by one, so Esc and then a letter isn't Alt.
 pub fn after_keys(plan: Plan, keys: Str) -> Outcome {
   var app = App { plan }, session = ui.Session.new((80, 24))
   session.send_keys(keys, uses_alt: false)

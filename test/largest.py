@@ -11,6 +11,7 @@ import termios
 
 PROGRAM = os.environ["PROGRAM"]
 SIDE = 1000
+ESC = b"\x1b[27u"  # A bare Esc with a letter straight after it would be read as Alt.
 
 
 def write_plan():
@@ -69,8 +70,8 @@ def type_keys(keys):
 signal.alarm(300)
 write_plan()
 before = bill()
-type_keys(b"s1\x1bq")
+type_keys(b"s1" + ESC + b"q")
 assert 0 < bill() < before
 
-type_keys(b"lj\rza1\r\rp\x1bdbLJ5\x1bc\rEyq")
+type_keys(b"lj\rza1\r\rp" + ESC + b"dbLJ5" + ESC + b"c\rEyq")
 assert report().startswith("Turf costs for season 2")
