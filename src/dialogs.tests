@@ -67,3 +67,8 @@ test "a form lists its keys" {
   expect after_keys(plan_of([]), each("a1", "c")).screen
     .contains("enter accept  tab next  escape close")
 }
+
+test "a new pitch isn't given the name of one that's still there" {
+  pitches = after_keys(plan_of([]), "a5\r\ra5\r\r\txa5\r\r").app.plan.pitches()
+  expect pitches.map(pitch => pitch.name) == ["Pitch 2", "Pitch 3"]
+}
