@@ -118,3 +118,24 @@ test "whatever is pressed, on a screen of any size, the plan stays valid" (
 
   expect plan_json.decode(plan_json.encode(app.plan)) == app.plan
 }
+
+type Change = add_pitch | remove_pitch | next_pitch | copy_layout | remove_layout | next_layout
+
+test "the names that the program chooses always tell pitches and layouts apart" (
+  changes: [Change; 10],
+) {
+  keys = changes[..].map(change => match change {
+    :add_pitch => "a5\r\r"
+    :remove_pitch => "x"
+    :next_pitch => "\t"
+    :copy_layout => "n"
+    :remove_layout => "X"
+    :next_layout => "]"
+  })
+
+  layouts = after_keys(plan_of([]), "a5\r\ra5\r\r{keys.join("")}").app.plan.layouts
+  expect Set.of(layouts.map(layout => layout.name)).size == layouts.size
+  for layout in layouts {
+    expect Set.of(layout.pitches.map(pitch => pitch.name)).size == layout.pitches.size
+  }
+}
