@@ -4,7 +4,7 @@ import ./bill { money_text }
 import ./brush { Brush, Paint }
 import ./entry
 import ./geometry { Point }
-import ./pitch { Format, Pitch }
+import ./pitch { Format, Pitch, unused_name }
 import ./pitch_form { PitchForm }
 import ./placement
 import ./plan { Plan, with_pitch }
@@ -137,10 +137,8 @@ pub fn App.put_down(edit self) {
 }
 
 pub fn App.start_pitch(edit self, format: Format) {
-  index = @plan.pitches().size
-
-  // allow(slow-guard): the name is a few letters long.
-  @mode = :editing_pitch(PitchForm.new(index, Pitch.new("Pitch {index + 1}", format)))
+  name = unused_name("Pitch", @plan.pitches().map(pitch => pitch.name))
+  @mode = :editing_pitch(PitchForm.new(@plan.pitches().size, Pitch.new(name, format)))
 }
 
 pub fn App.edit_pitch(edit self) {

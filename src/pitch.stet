@@ -9,6 +9,19 @@ fn is_readable(text: Str) -> Bool {
   not text.is_blank() and not text.chars.any(char => char.is_unsafe_to_print())
 }
 
+// Numbers one more of something, as in "Pitch 3".
+pub fn unused_name(noun: Str, taken: [Name]) -> Name {
+  claim not taken.has(result)
+
+  var number = taken.size + 1
+  loop {
+    // allow(slow-guard): the name is a few letters long.
+    name: Name = "{noun} {number}"
+    if not taken.has(name) { return name }
+    number += 1
+  }
+}
+
 // The usual sizes, in metres. A pitch starts as one of these and may then be given any size.
 pub table Format | title: Str    | length: Side | width: Side {
   full_size      | "Full-size"   | 100          | 64

@@ -3,7 +3,7 @@
 import ./bill { Bill }
 import ./booking
 import ./field { Field }
-import ./pitch { Name, Pitch }
+import ./pitch { Name, Pitch, unused_name }
 import ./placement { Conflict, fits, is_safe }
 import ./rates { Rates }
 import ./summer
@@ -150,9 +150,8 @@ pub fn Plan.switch_layout(edit self, step: Int) {
 pub fn Plan.copy_layout(edit self) {
   claim @layouts[..@current] == old @layouts and @pitches() == (old self).pitches()
 
-  var number = @layouts.size + 1
-  while @layouts.any(layout => layout.name == "Layout {number}") { number += 1 }
-  @layouts.push(Layout { name: "Layout {number}", pitches: @pitches() })
+  name = unused_name("Layout", @layouts.map(layout => layout.name))
+  @layouts.push(Layout { name, pitches: @pitches() })
   @current = @layouts.size - 1
 }
 
