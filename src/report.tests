@@ -94,3 +94,9 @@ test "the report scrolls on the screen" {
   expect after_keys(two_layouts(), "p\x1b[F").screen.contains("58.31 m")
   expect after_keys(two_layouts(), "p{escape}").app.mode is :browsing
 }
+
+test "a layout with a long name still has its cost on the screen" {
+  var plan = plan_of([junior(10, 10, "Sat 10-16")])
+  plan.rename_layout("First XI moved east, juniors by the clubhouse")
+  expect after_keys(plan, "p").screen.contains("550.00")
+}
