@@ -1,7 +1,10 @@
+import ./bill { money_text }
 import ./geometry { Point }
+import ./pitch { Name, Pitch }
 import ./plan_json
 import ./samples { junior, plan_of }
-import ./screens { after_keys, clear, down, escape, right, shift_right, shift_tab, up }
+import ./screens { after_keys, clear, down, end, escape, right, shift_right, shift_tab, up }
+import ./shifts
 
 test "the screen shows the bill and the selected pitch" {
   screen = after_keys(plan_of([junior(10, 10), junior(50, 20, "Sat 10-16")]), "\t").screen
@@ -138,4 +141,26 @@ test "the names that the program chooses always tell pitches and layouts apart" 
   for layout in layouts {
     expect Set.of(layout.pitches.map(pitch => pitch.name)).size == layout.pitches.size
   }
+}
+
+test "at 80 by 24 no figure is cut off, whatever the names and the price" {
+  name: Name = "Long name ".repeat(each(1, 2, 3, 5, 8)).trim()
+  var plan = plan_of([Pitch { ..junior(10, 10, "Sat 6-22"), name, length: 80, width: 44 }])
+  plan.rename_layout(name)
+  plan.rates.turf_price = each(12.50, 9_999.99, 1_000_000)
+  plan.end_season()
+
+  cost = plan.bill().cost
+  saving = cost - after_keys(plan, "kkkkkkk\r").app.plan.bill().cost
+  expect saving > 0
+  (keys, figure) = each(
+    ("", money_text(cost)),
+    ("kkkkkkk", money_text(saving)),
+    ("E", money_text(cost)),
+    ("s", money_text(shifts.suggest(plan)[0].saving)),
+    ("p", money_text(cost)),
+    ("p", "cheapest"),
+    ("p{end}", "91.30"),  // the diagonal
+  )
+  expect after_keys(plan, keys).screen.contains(figure)
 }
