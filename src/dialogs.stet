@@ -45,7 +45,7 @@ pub fn choose_shift(edit app: App, suggestions: [Suggestion]) {
       if keys.is_digit_pressed(index + 1) { app.accept(suggestion) }
     }
 
-    for line in unicode.format_table(rows, []).lines() { ui.label(line) }
+    for line in unicode.format_table(rows, []).lines() { ui.text(line) }
     footer(edit app)
   })
 }

@@ -11,17 +11,19 @@ pub fn heading(title: Str) { ui.label(title, style: Style { bold: true }) }
 
 // `before` is the bill without the move that's being tried.
 pub fn show_bill(bill: Bill, before: Bill?) {
-  ui.column(height: :fixed(4), () => {
-    heading("Turf bill {money_text(bill.cost)}")
-    ui.label("{bill.squares.with_commas()} m² to replace")
-    ui.label("{bill.repeat_squares.with_commas()} m² paid for twice")
+  ui.column(() => {
+    ui.text("Turf bill {money_text(bill.cost)}", style: Style { bold: true })
+    ui.text("{bill.squares.with_commas()} m² to replace")
+    ui.text("{bill.repeat_squares.with_commas()} m² paid for twice")
     if before is some(earlier) and earlier.cost != bill.cost {
       change = money_text((bill.cost - earlier.cost).abs())
       if bill.cost < earlier.cost {
-        ui.label("Saves {change}", style: Style { color: :green })
+        ui.text("Saves {change}", style: Style { color: :green })
       } else {
-        ui.label("Costs {change} more", style: Style { color: :red })
+        ui.text("Costs {change} more", style: Style { color: :red })
       }
+    } else {
+      ui.label("")
     }
   })
 }

@@ -22,7 +22,7 @@ pub fn show(edit app: App, save_failure: Text? = none) {
 
   title_bar(app.plan)
   if app.mode is :reading(lines) {
-    ui.scroll_list("page", lines.value.size, index => ui.label(lines.value[index]))
+    ui.scroll_list("page", lines.value.size, index => ui.text(lines.value[index]))
   } else {
     map_and_sidebar(app)
   }
