@@ -52,3 +52,16 @@ test "the map marks as many squares as the bill has, but hides this season's wea
   expect after_keys(plan, "zz").screen.count("▓") == 2 * plan.bill().squares + 1
   expect after_keys(plan, "zzd").screen.count("▓") == 1
 }
+
+test "a pitch's name doesn't hide the goalmouth that it wears out" {
+  pitch = Pitch {
+    ..junior(10, 10, "Sat 10-15"),
+    name: "Under 8s Saturday",
+    direction: :north_south,
+    pattern: :shooting_first,
+  }
+
+  (field, pitches) = (Field.new(180, 120), [pitch])
+  map = picture(Scene { field, pitches, rates: Rates {}, focus: corner }, (54, 20)).join("\n")
+  expect map.contains("▓") and map.contains("Under")
+}
