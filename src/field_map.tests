@@ -1,3 +1,6 @@
+import ./bill { needs_replacing }
+import ./pattern { Pattern }
+import ./pitch { Direction }
 import ./samples { junior, plan_of }
 import ./screens { after_keys }
 
@@ -64,4 +67,53 @@ test "a pitch's name doesn't hide the goalmouth that it wears out" {
   (field, pitches) = (Field.new(180, 120), [pitch])
   map = picture(Scene { field, pitches, rates: Rates {}, focus: corner }, (54, 20)).join("\n")
   expect map.contains("▓") and map.contains("Under")
+}
+
+type Spot = Int where 0 <= it < 40
+
+// Returns the columns and rows at which the map has one of these marks.
+fn cells_with(marks: Str, scene: Scene) -> List<(Int, Int)> {
+  var cells = List<(Int, Int)>()
+  for row, line in picture(scene, (40, 16)) {
+    for column, mark in line.char_list() {
+      if marks.contains("{mark}") { cells.push((column, row)) }
+    }
+  }
+
+  cells
+}
+
+test "a pitch never hides worn-out turf, nor fences and paths while it's misplaced" (
+  place: (Spot, Spot),
+  obstacles: [(Spot, Spot); 8],
+  direction: Direction,
+  pattern: Pattern,
+  zoom: Zoom,
+  is_misplaced: Bool,
+) {
+  pitches = [
+    Pitch {
+      ..junior(place.0, place.1, "Sat 10-16"),
+      name: "Under 8s Saturday",
+      direction,
+      pattern,
+    },
+  ]
+  var field = Field.new(80, 80)
+  for index, (x, y) in obstacles {
+    field.set(2 * x, 2 * y, if index % 2 == 0 { :fence } else { :path })
+  }
+
+  // This has the same turf worn out, and no pitch on it.
+  var bare = copy field
+  for y, row in wear.forecast(field, pitches, Rates {}) {
+    for x, amount in row {
+      if needs_replacing(field.at(x, y), amount, Rates {}) { bare.set(x, y, :grass(100)) }
+    }
+  }
+
+  (marks, focus) = (if is_misplaced { "▓=#" } else { "▓" }, Point { x: place.0, y: place.1 })
+  scene = Scene { field, pitches, rates: Rates {}, focus, zoom, selected: 0, is_misplaced }
+  expect cells_with(marks, scene)
+    == cells_with(marks, Scene { field: bare, pitches: [], rates: Rates {}, focus, zoom })
 }
