@@ -104,7 +104,10 @@ pub fn draw(edit frame: Frame, scene: Scene) {
     picture.draw_outline(edit frame, scene.pitches[index].area_with_margin(), :margin)
   }
 
-  for pitch in scene.pitches { picture.draw_pitch(edit frame, pitch, :plain) }
+  for index, pitch in scene.pitches {
+    if scene.selected != index { picture.draw_pitch(edit frame, pitch, :plain) }
+  }
+
   if scene.selected is some(index) {
     pen: Pen = if scene.is_misplaced { :misplaced } else { :selected }
     picture.draw_pitch(edit frame, scene.pitches[index], pen)
@@ -144,14 +147,26 @@ table Pen   | box: Str    | color: Color   | yields_from: Shade {
   margin    | "╭╌╮╎ ╎╰╌╯" | :numbered(229) | :path
 }
 
+fn Pen.may_cover(self, shade: Shade) -> Bool { Int(shade) < Int(@yields_from) }
+
 fn Picture.draw_pitch(self, edit frame: Frame, pitch: Pitch, pen: Pen) {
   @draw_outline(edit frame, pitch.area(), pen)
+  @draw_name(edit frame, pitch, pen)
+}
 
+// The name gives way as the lines do, so it goes in the first row where it hides nothing.
+fn Picture.draw_name(self, edit frame: Frame, pitch: Pitch, pen: Pen) {
   cells = @view.cells_of(pitch.area())
   room = cells.width() - 2
-  if room > 0 {
-    label = Style { color: :numbered(16), background: pen.color }
-    frame.put(cells.left + 1, cells.top, tui.truncate(pitch.name, room), label)
+  if room <= 0 { return }
+
+  name = tui.truncate(pitch.name, room)
+  left = cells.left + 1
+  right = left + tui.display_width(name)
+  for row in cells.top..cells.bottom {
+    if every column in left..right { pen.may_cover(@shade_of_cell(column, row)) } {
+      return frame.put(left, row, name, Style { color: :numbered(16), background: pen.color })
+    }
   }
 }
 
@@ -165,7 +180,7 @@ fn Picture.draw_outline(self, edit frame: Frame, area: Rect, pen: Pen) {
       if line == ' ' { continue }
 
       shade = @shade_of_cell(column, row)
-      if Int(shade) < Int(pen.yields_from) {
+      if pen.may_cover(shade) {
         frame.put(column, row, "{line}", Style { color: pen.color, background: shade.background })
       }
     }
