@@ -72,3 +72,8 @@ test "a new pitch isn't given the name of one that's still there" {
   pitches = after_keys(plan_of([]), "a5\r\ra5\r\r\txa5\r\r").app.plan.pitches()
   expect pitches.map(pitch => pitch.name) == ["Pitch 2", "Pitch 3"]
 }
+
+test "a new pitch starts inside a fence that's drawn along the edge of the field" {
+  pitches = after_keys(plan_of([]), "dKKKHHHHH LLLLLLLLLLf{escape}a5\r\r").app.plan.pitches()
+  expect pitches.map(pitch => (pitch.x, pitch.y)) == [(3, 4)]
+}
