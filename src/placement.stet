@@ -1,7 +1,8 @@
 // Where a pitch may go.
 import ./booking { Booking, Day }
 import ./field { Field, Obstacle }
-import ./pitch { Pitch }
+import ./geometry { Metres }
+import ./pitch { Direction, Pitch }
 
 pub type Conflict = blocked(Obstacle) | double_booked(other_pitch: Text, its_booking: Booking)
 
@@ -52,9 +53,24 @@ fn clashing_booking(pitch: Pitch, other: Pitch) -> Booking? {
   other.bookings.first_where(theirs => pitch.bookings.any(ours => ours.clashes_with(theirs)))
 }
 
+spec fn has_no_room(field: Field, pitches: [Pitch], pitch: Pitch) -> Bool {
+  every x: Metres {
+    every y: Metres { not fits(field, pitches, pitches.size, Pitch { ..pitch, x, y }) }
+  }
+}
+
 // Looks for somewhere to start a new pitch, beside the edge of the field or another pitch. That
 // misses some places that the user can find.
 pub fn find_room(field: Field, pitches: [Pitch], pitch: Pitch) -> Pitch? {
+  claim if result is some(placed) {
+    fits(field, pitches, pitches.size, placed)
+      and placed == Pitch { ..pitch, x: placed.x, y: placed.y, direction: placed.direction }
+  }
+
+  claim if result is none {
+    every direction: Direction { has_no_room(field, pitches, Pitch { ..pitch, direction }) }
+  }
+
   var lefts = Set.of([Int(pitch.margin)]), tops = Set.of([Int(pitch.margin)])
   for other in pitches {
     clearance = other.area().grown(max(pitch.margin, other.margin))
