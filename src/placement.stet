@@ -55,12 +55,13 @@ fn clashing_booking(pitch: Pitch, other: Pitch) -> Booking? {
 
 spec fn has_no_room(field: Field, pitches: [Pitch], pitch: Pitch) -> Bool {
   every x: Metres {
-    every y: Metres { not fits(field, pitches, pitches.size, Pitch { ..pitch, x, y }) }
+    every y: Metres {
+      not fits(field, pitches, pitches.size, Pitch { ..pitch, x, y })
+    }
   }
 }
 
-// Looks for somewhere to start a new pitch, beside the edge of the field or another pitch. That
-// misses some places that the user can find.
+// Finds somewhere to start a new pitch, and only turns it if it has to.
 pub fn find_room(field: Field, pitches: [Pitch], pitch: Pitch) -> Pitch? {
   claim if result is some(placed) {
     fits(field, pitches, pitches.size, placed)
@@ -71,24 +72,84 @@ pub fn find_room(field: Field, pitches: [Pitch], pitch: Pitch) -> Pitch? {
     every direction: Direction { has_no_room(field, pitches, Pitch { ..pitch, direction }) }
   }
 
-  var lefts = Set.of([Int(pitch.margin)]), tops = Set.of([Int(pitch.margin)])
-  for other in pitches {
-    clearance = other.area().grown(max(pitch.margin, other.margin))
-    lefts.extend([other.x, clearance.right])
-    tops.extend([other.y, clearance.bottom])
+  first_place(field, pitches, pitch)
+    else first_place(field, pitches, Pitch { ..pitch, direction: pitch.direction.turned })
+}
+
+// Tries each square in turn as the south-east corner of the pitch's margin. It remembers the
+// obstacles that it has passed, so that it looks at each square only once.
+fn first_place(field: Field, pitches: [Pitch], pitch: Pitch) -> Pitch? {
+  claim if result is some(placed) {
+    fits(field, pitches, pitches.size, placed)
+      and placed == Pitch { ..pitch, x: placed.x, y: placed.y }
   }
 
-  for direction in [pitch.direction, pitch.direction.turned] {
-    for y in tops {
-      for x in lefts {
-        if not field.bounds().has(x, y) { continue }
-        placed = Pitch { ..pitch, x, y, direction }
-        if conflict(field, pitches, pitches.size, placed) is none { return placed }
+  claim if result is none { has_no_room(field, pitches, pitch) }
+
+  rivals = pitches.filter(other => clashing_booking(pitch, other) is not none)
+  needed = pitch.area_with_margin()
+  var placed = pitch
+
+  // For each column, the last row that has an obstacle. The edge of the field is one, at -1.
+  var blocked_rows = List.filled(field.width, -1)
+  for bottom, row in field.rows {
+    invariant placed == Pitch { ..pitch, x: placed.x, y: placed.y }
+    invariant blocked_rows.size == field.width
+    invariant every x in 0..field.width { is_last_obstacle(field, x, blocked_rows[x], bottom) }
+    invariant is_ruled_out_before(field, pitches, pitch, 0, bottom)
+
+    top = bottom + 1 - needed.height()
+    var blocked_column = -1  // the last one that has an obstacle from `top` to `bottom`
+    for right, square in row.value {
+      invariant placed == Pitch { ..pitch, x: placed.x, y: placed.y }
+      invariant blocked_rows.size == field.width
+      invariant every x in 0..field.width {
+        is_last_obstacle(field, x, blocked_rows[x], if x < right { bottom + 1 } else { bottom })
       }
+
+      invariant -1 <= blocked_column < right
+        and (blocked_column == -1 or blocked_rows[blocked_column] >= top)
+      invariant every x in blocked_column + 1..right { blocked_rows[x] < top }
+      invariant is_ruled_out_before(field, pitches, pitch, right, bottom)
+
+      if not square.is_turf() { blocked_rows[right] = bottom }
+      if blocked_rows[right] >= top { blocked_column = right }
+      left = right + 1 - needed.width()
+      if blocked_column >= left { continue }
+
+      (placed.x, placed.y) = (left + pitch.margin, top + pitch.margin)
+      if not rivals.any(rival => are_close(placed, rival)) { return placed }
     }
   }
 
   none
+}
+
+// Of the rows above `end`, `blocked` is the last with an obstacle in this column.
+spec fn is_last_obstacle(field: Field, x: Int, blocked: Int, end: Int) -> Bool {
+  require 0 <= x < field.width, end <= field.height
+
+  -1 <= blocked < end
+    and (blocked == -1 or not field.rows[blocked].value[x].is_turf())
+    and every y in blocked + 1..end { field.rows[y].value[x].is_turf() }
+}
+
+// The pitch doesn't fit with the corner of its margin on any square that comes before this one.
+spec fn is_ruled_out_before(
+  field: Field,
+  pitches: [Pitch],
+  pitch: Pitch,
+  column: Int,
+  row: Int,
+) -> Bool {
+  every x: Metres {
+    every y: Metres {
+      tried = Pitch { ..pitch, x, y }
+      area = tried.area_with_margin()
+      not (area.bottom <= row or (area.bottom == row + 1 and area.right <= column))
+        or not fits(field, pitches, pitches.size, tried)
+    }
+  }
 }
 
 // The rest says what a safe layout means for someone who's standing on the field. It doesn't use
