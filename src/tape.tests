@@ -46,13 +46,24 @@ fn where_tapes_meet(posts: Posts, measurement: Measurement) -> (F64, F64) {
 
 fn float(distance: Distance) -> F64 { F64(distance.units) / 100.0 }
 
+fn is_found_or_flagged(posts: Posts, corner: Point) -> Bool {
+  measurement = posts.measure(corner)
+  (x, y) = where_tapes_meet(posts, measurement)
+  measurement.is_shallow or (x - F64(corner.x)).hypot(y - F64(corner.y)) < 0.05
+}
+
 test "unless it's flagged, the tapes meet within 5 cm of the corner" (
   posts: Posts,
   x: Metres,
   y: Metres,
 ) {
-  measurement = posts.measure(Point { x, y })
-  if measurement.is_shallow { return }
-  (found_x, found_y) = where_tapes_meet(posts, measurement)
-  expect (found_x - F64(x)).hypot(found_y - F64(y)) < 0.05
+  expect is_found_or_flagged(posts, Point { x, y })
+}
+
+test "a corner that's next to a post is flagged if rounding moves it by 5 cm" {
+  (a, b) = each(
+    (Post { x: 0.06, y: 0.06 }, Post { x: 0.06, y: 0.11 }),
+    (Post { x: -0.23, y: 0.15 }, Post { x: 65.14, y: -72.23 }),
+  )
+  expect is_found_or_flagged(Posts { a, b }, Point { x: 0, y: 0 })
 }
