@@ -67,3 +67,19 @@ test "a corner that's next to a post is flagged if rounding moves it by 5 cm" {
   )
   expect is_found_or_flagged(Posts { a, b }, Point { x: 0, y: 0 })
 }
+
+// Rounding matters most to a short tape, which generated posts seldom give.
+test "the tapes meet within 5 cm or are flagged, with a post anywhere near the corner" {
+  (x, y) =
+    each((6, 11), (74, 23), (-66, 30), (-236, -186), (6514, -7223), (-1859, -1817), (94, 8990))
+  far = Post { x: Distance.units(x), y: Distance.units(y) }
+  is_a_near = each(true, false)
+  for south in -250..=250 {
+    for east in -250..=250 {
+      near = Post { x: Distance.units(east), y: Distance.units(south) }
+      if near == far { continue }
+      posts = if is_a_near { Posts { a: near, b: far } } else { Posts { a: far, b: near } }
+      expect is_found_or_flagged(posts, Point { x: 0, y: 0 })
+    }
+  }
+}
