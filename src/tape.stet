@@ -34,7 +34,10 @@ pub data Measurement {
   is_shallow: Bool,  // the tapes are so nearly in line that a little slack moves the corner far
 }
 
-const shallow_degrees = 15.0
+// A short tape swings in a tight curve, so rounding moves the corner further.
+fn shallow_degrees(shorter_tape: Distance) -> F64 {
+  if shorter_tape < 2 { 30.0 } else { 15.0 }
+}
 
 pub fn Corner.of(self, pitch: Pitch) -> Point {
   spec across = if pitch.direction is :east_west { pitch.length } else { pitch.width }
@@ -66,7 +69,7 @@ pub fn Posts.measure(self, point: Point) -> Measurement {
     from_b,
     hand: if cross > 0 { :right } else if cross < 0 { :left } else { :in_line },
     is_shallow: F64(cross.abs())
-      < F64(from_a.units * from_b.units) * shallow_degrees.to_radians().sin(),
+      < F64(from_a.units * from_b.units) * shallow_degrees(min(from_a, from_b)).to_radians().sin(),
   }
 }
 

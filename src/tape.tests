@@ -23,6 +23,17 @@ test "the flag goes on within 15 degrees, between the posts or beyond them" {
   expect not along_the_north.measure(Point { x: clear.0, y: clear.1 }).is_shallow
 }
 
+test "it goes on within 30 degrees if a tape is under 2 m" {
+  // Post B is due east of the corner. The tapes are about 29, 31 and 29 degrees from being in line.
+  (a, is_flagged) = each(
+    (Post { x: 1.74, y: 0.96 }, true),
+    (Post { x: 1.70, y: 1.02 }, false),
+    (Post { x: 1.75, y: 0.97 }, false),
+  )
+  posts = Posts { a, b: Post { x: 60, y: 0 } }
+  expect posts.measure(Point { x: 0, y: 0 }).is_shallow == is_flagged
+}
+
 test "the corners are those of the lines, not the margin" {
   pitch = Pitch { ..junior(10, 20), direction: :north_south }
   expect Corner.all.map(corner => (corner.of(pitch).x, corner.of(pitch).y))
