@@ -4,6 +4,11 @@
 - **May two pitches that are in use at once share a safety margin?** The spec only says that they never overlap. Here neither may stand in the other's margin, since a margin with a match on it isn't safe, but the two margins may cover the same grass.
 - **How fast does turf wear?** The spec gives no figures. The patterns of wear and the starting rates are estimates, and the club should tune the rates against a real bill.
 - **Does any pitch need to lie at an angle?** Here each runs east to west or north to south.
+- **Should a suggestion spare last summer's new turf?** Here it only lowers this season's bill, so it can add to "paid for twice", or to next season's bill. It could instead be held back if more turf would be paid for twice.
+- **Is new turf still new once wear is drawn on it?** Here it becomes ordinary grass, so it stays on the bill if it wears out, but isn't counted as paid for twice. A square could instead remember both.
+- **May a pitch or its margin stand over a post?** Here it may, since the spec only names fences and paths. To keep pitches off a post, draw a square of fence there.
+- **Is switching layouts a change to the file?** Here it is, so that the plan opens as it was left. But someone who only looks through the layouts then stops anyone else who has the file open from saving. It could instead be saved only along with another change.
+- **Where should a plan go if it can't be saved?** Here it's printed on quitting, since the program may only write the one file. That can fill over a thousand lines, and is lost if the terminal was closed. It could instead go in a second file beside the first.
 
 ## Rules that must always hold
 1. Two pitches that are booked at the same time never overlap.
@@ -17,14 +22,18 @@
 ## Other rules
 - Pitches, margins and the field are in whole metres, up to 1,000. Posts are placed to the centimetre, and may stand outside the field.
 - The edge of the field counts as a fence. A margin may touch a fence or a path, and gets no wear.
-- A booking lies within one day, and may start as another ends. One pitch's own bookings can't overlap.
+- Times are on the 24-hour clock, so `Sat 2-4` is in the night. A booking lies within one day, and may start as another ends. One pitch's own bookings can't overlap.
 - All layouts share the field, its damage, the posts and the rates. A fence, a path or a smaller field is refused if it would cut into any layout.
+- A new pitch starts at the first place where it fits, row by row from the north-west, and is only turned if it has to be. That may be on a pitch that's booked at other times.
+- A new pitch or layout is offered a name that isn't in use. A name that's typed may repeat another.
 - A pitch may be carried anywhere, but only put down where it fits. A move that hasn't been put down isn't saved.
 - Turf that's drawn as worn out is on the bill even if no pitch covers it.
-- A suggestion moves one pitch by up to 5 m along each axis, and never turns it. Up to nine are listed, one for each pitch, and of two shifts that save as much the shorter, in a straight line, is offered. They only look at this season's bill.
+- A suggestion moves one pitch by up to 5 m along each axis, and never turns it. Up to nine are listed, one for each pitch, and of two shifts that save as much the shorter, in a straight line, is offered.
 - Ending a season counts the layout that's showing as the one that was played. Damage is carried over in whole percents, rounded down.
 - Amounts have no currency sign. The price of a square includes laying it.
-- A corner is marked `*` if its tapes are within 15 degrees of being in line.
+- A corner is marked `*` if its tapes are within 15 degrees of being in line, or within 30 if one of them is under 2 m.
+- A pitch's lines and name never hide worn-out turf on the map. The name moves down, or is left out.
+- A letter that's pressed with Alt, or within 50 ms of Esc, is never a command.
 - Undo goes back to the start of this run. Switching layouts isn't a step to undo.
 - A plan that's only looked at isn't written again, unless another layout is switched to.
-- If the file was changed by someone else, it isn't overwritten. A plan that can't be saved on quitting is printed instead, and the exit code is 1.
+- If the file was changed by someone else, it isn't overwritten. A save that fails is tried again twice a second, and the screen says "Not saved" until one goes through. A plan that can't be saved on quitting is printed instead, and the exit code is 1.

@@ -24,12 +24,13 @@ To try it on a club with four pitches:
 Press `E` and `y` to play a season, and the next bill is 16,012.50. Press `n`, `s` and then `1` three times, and it falls to 11,712.50. Esc and `p` compare the two.
 
 ## How the bill is estimated
-The field is made of 1 m squares. The busiest square of a goalmouth lasts 120 hours of matches, unless you set another figure, and a pitch's pattern says how much more slowly its other squares wear. A square is replaced if last season's damage and this season's wear come to 100%. "Paid for twice" counts the squares to replace that were new last summer.
+The field is made of 1 m squares. The middle of a goal line lasts 120 hours of matches, unless you set another figure, and a pitch's pattern says how much more slowly each square wears. The busiest square is half a metre from there, so on a pitch of a usual size it's 99% worn after those hours. A square is replaced if last season's damage and this season's wear come to 100%. "Paid for twice" counts the squares to replace that were new last summer.
 
 ## What's proved
 **Safety**
 - In every layout, even one that was read from an edited file, two pitches that are in use in the same minute never overlap, and neither is in the other's margin.
 - No pitch or margin covers a fence or a path, or leaves the field.
+- The search for room for a new pitch finds a place that keeps those rules, if there's one either way round.
 
 **The bill**
 - A square's wear is its damage plus the wear from each pitch on it. How much a pattern puts on each square, and the exact wear at which turf gives out, are only tested.
@@ -62,5 +63,5 @@ The proofs are about calls that finish. They don't rule out a panic, or running 
 ## What's only tested
 The proofs stop at the figures, so these are only tested:
 - The screen, the keys, the forms and the report, including that each figure is shown in its place and that each key acts on the right pitch.
-- When the plan is saved: within a second of each change, on quitting and on a signal. Those tests include a failing disk, a crash or a power cut in the middle of a save, and two people with the same file open.
+- When the plan is saved: straight after each change, on quitting and on a signal. Those tests include a failing disk, a crash or a power cut in the middle of a save, and two people with the same file open.
 - The largest field, of 1,000 by 1,000 m. With 234 pitches on it, a key takes about a third of a second.
