@@ -93,16 +93,9 @@ fn first_place(field: Field, pitches: [Pitch], pitch: Pitch) -> Pitch? {
   // For each column, the last row that has an obstacle. The edge of the field is one, at -1.
   var blocked_rows = List.filled(field.width, -1)
   for bottom, row in field.rows {
-    invariant placed == Pitch { ..pitch, x: placed.x, y: placed.y }
-    invariant blocked_rows.size == field.width
-    invariant every x in 0..field.width { is_last_obstacle(field, x, blocked_rows[x], bottom) }
-    invariant is_ruled_out_before(field, pitches, pitch, 0, bottom)
-
     top = bottom + 1 - needed.height()
     var blocked_column = -1  // the last one that has an obstacle from `top` to `bottom`
     for right, square in row.value {
-      invariant placed == Pitch { ..pitch, x: placed.x, y: placed.y }
-      invariant blocked_rows.size == field.width
       invariant every x in 0..field.width {
         is_last_obstacle(field, x, blocked_rows[x], if x < right { bottom + 1 } else { bottom })
       }
