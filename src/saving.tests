@@ -137,6 +137,7 @@ test "\"Not saved\" doesn't hide a form's message, and goes once the plan is sav
 type Step = move_east | move_west | press_tab | change_the_file | put_the_file_back
 
 test "the screen says \"Not saved\" for just as long as a change isn't saved" with scenarios {
+  run_as_written()  // The shorter tests above are the ones that are rerun with damaged input.
   steps = [each(Step.all), each(Step.all), each(Step.all)]
   scenarios.run(main.main, autostart: false, () => {
     var shown_x: u8 = 20, saved_x: u8 = 20, is_ours = true
