@@ -1,9 +1,7 @@
 import ./pitch { Name, Pitch }
 import ./pattern { Pattern }
-import ./samples { junior, plan_of }
+import ./samples { example_club, junior, plan_of }
 import ./screens { after_keys }
-
-const example_club: Str = embed "../examples/club.json"
 
 test "a plan comes back as it was saved" (
   squares: List<(u8, Square)>,
@@ -51,7 +49,7 @@ test "a file that was edited to break a rule is refused" {
 }
 
 test "the example club still opens, and has the bills that README.md gives" {
-  plan = decode(example_club)
+  plan = example_club()
   expect decode(encode(plan)) == plan
   expect after_keys(plan, "Ey").app.plan.bill().cost == 16_012.50
   expect after_keys(plan, "Eyns111").app.plan.bill().cost == 11_712.50

@@ -4,6 +4,11 @@ import ./field { Field }
 import ./geometry { Metres }
 import ./pitch { Pitch }
 import ./plan { Plan }
+import ./plan_json
+
+const example_json: Str = embed "../examples/club.json"
+
+pub fn example_club() -> Plan { plan_json.decode(example_json) }
 
 // A pitch of 37 by 27 m, with a margin of 3 m.
 pub fn junior(x: Metres, y: Metres, bookings: Str = "") -> Pitch {
