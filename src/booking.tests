@@ -29,3 +29,28 @@ test "one pitch can be booked back to back, but not twice at once" {
 test "a booking reads back as it's written" (booking: Booking) {
   expect parse_list(booking.text()) == [booking]
 }
+
+test "a booking is read as starting from 1 to 7 in the morning only if it has a zero" {
+  (hour, zero) = (each(0..24), each("", "0"))
+  (minutes, minute) = each(("", 0), (":30", 30))
+  (before, after) = each(("", ""), ("Mon 9-10, ", ""), (" ", ", Mon 9-10"))
+  typed = "{before}Sat {zero}{hour}{minutes}-24{after}"
+  if 1 <= hour <= 7 and zero.is_empty() {
+    message = list_text(parse_list(typed)) catch mistake { mistake.message() }
+    expect message.contains("{hour + 12} for") and message.contains("0{hour} for")
+  } else {
+    expect parse_list(typed).has(Booking { day: :saturday, start: 60 * hour + minute, end: 1440 })
+  }
+}
+
+test "the hour at which a booking ends needs no zero" {
+  hour = each(1..=24)
+  expect parse_list("Sat 0-{hour}") == [Booking { day: :saturday, start: 0, end: 60 * hour }]
+}
+
+test "the hours from 1 to 7 are shown with a zero, and no others" {
+  hour = each(0..24)
+  shown = if 1 <= hour <= 7 { "0{hour}" } else { "{hour}" }
+  expect Booking { day: :saturday, start: 60 * hour, end: 60 * hour + 59 }.text()
+    == "Sat {shown}:00-{shown}:59"
+}
