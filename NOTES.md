@@ -22,7 +22,7 @@
 ## Other rules
 - Pitches, margins and the field are in whole metres, up to 1,000. Posts are placed to the centimetre, and may stand outside the field.
 - The edge of the field counts as a fence. A margin may touch a fence or a path, and gets no wear.
-- Times are on the 24-hour clock, so `Sat 2-4` is in the night. A booking lies within one day, and may start as another ends. One pitch's own bookings can't overlap.
+- Times are on the 24-hour clock, and the hours from 1 to 7 are always shown with a zero. A booking lies within one day, and may start as another ends. One pitch's own bookings can't overlap.
 - All layouts share the field, its damage, the posts and the rates. A fence, a path or a smaller field is refused if it would cut into any layout.
 - A new pitch starts at the first place where it fits, row by row from the north-west, and is only turned if it has to be. That may be on a pitch that's booked at other times.
 - A new pitch or layout is offered a name that isn't in use. A name that's typed may repeat another.

@@ -16,6 +16,8 @@ It's laid out for a terminal of 80 by 24 or more. Press `?` for all the keys.
 5. `p` compares the layouts' costs, and gives the measurements for marking out.
 6. `E` ends the season. Worn-out turf is replaced, and the other wear becomes next season's damage.
 
+Bookings are on the 24-hour clock, as in `Tue 18-19:30, Sat 14-16`. One that starts from 1 to 7 is refused unless it has a zero, so write `Sat 14-16` for the afternoon, or `Sat 02-04` for the night. Other hours aren't questioned: `8-10` always means the morning.
+
 To try it on a club with four pitches:
 
     cp examples/club.json tmp/club.json

@@ -30,15 +30,27 @@ pub fn Booking.clashes_with(self, other: Booking) -> Bool {
 
 pub fn Booking.text(self) -> Text { "{@day.title} {clock_text(@start)}-{clock_text(@end)}" }
 
-fn clock_text(minute: Minute) -> Text { "{minute / 60}:{(minute % 60).zero_pad(2)}" }
+// People mean the afternoon by these hours, so in the night they're written with a zero.
+fn is_small_hour(hour: Int) -> Bool { 1 <= hour <= 7 }
+
+fn clock_text(minute: Minute) -> Text {
+  hour = minute / 60
+  zero = if is_small_hour(hour) { "0" } else { "" }
+  "{zero}{hour}:{(minute % 60).zero_pad(2)}"
+}
 
 pub fn list_text(bookings: [Booking]) -> Text { bookings.map(booking => booking.text()).join(", ") }
 
-pub type Mistake = unreadable(Text) | booked_twice(Booking, Booking)
+pub type Mistake =
+  | unreadable(Text)
+  | day_or_night(typed: Text, hour: Int)
+  | booked_twice(Booking, Booking)
 
 pub fn Mistake.message(self) -> Text {
   match self {
     :unreadable(typed) => "\"{typed}\" isn't a day and its times, such as Sat 14:00-15:30."
+    :day_or_night(typed, hour) =>
+      "In \"{typed}\", write {hour + 12} for {hour} p.m., or 0{hour} for {hour} a.m."
     :booked_twice(first, second) => "{first.text()} overlaps {second.text()}."
   }
 }
@@ -80,7 +92,14 @@ fn parse(text: Str) -> Booking? {
   day = try parse_day(word)
   start = try parse_clock(from.trim())
   end = try parse_clock((try until).trim())
-  if start < end { Booking { day, start, end } } else { none }
+  if start >= end { return none }
+
+  hour = start / 60
+  if is_small_hour(hour) and not from.trim().starts_with("0") {
+    fail Mistake.day_or_night(text, hour)
+  }
+
+  Booking { day, start, end }
 }
 
 fn parse_day(word: Str) -> Day? {

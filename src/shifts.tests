@@ -35,7 +35,7 @@ test "a move that costs the same isn't suggested" {
 }
 
 test "no more is suggested than there are digits to choose with" {
-  plan = plan_of(List.filled_by(10, hour => junior(10, 10, "Sat {hour}-{hour}:30")))
+  plan = plan_of(List.filled_by(10, hour => junior(10, 10, "Sat 0{hour}-{hour}:30")))
   expect suggest(plan).size == 9
 }
 

@@ -145,7 +145,7 @@ test "the names that the program chooses always tell pitches and layouts apart" 
 
 test "at 80 by 24 no figure is cut off, whatever the names and the price" {
   name: Name = "Long name ".repeat(each(1, 2, 3, 5, 8)).trim()
-  var plan = plan_of([Pitch { ..junior(10, 10, "Sat 6-22"), name, length: 80, width: 44 }])
+  var plan = plan_of([Pitch { ..junior(10, 10, "Sat 06-22"), name, length: 80, width: 44 }])
   plan.rename_layout(name)
   plan.rates.turf_price = each(12.50, 9_999.99, 1_000_000)
   plan.end_season()
