@@ -6,12 +6,19 @@ import server/scenarios { HostProcess, power_loss, read_file, start_command, wai
 import ./main
 import ./plan { Plan }
 import ./plan_json
-import ./samples { junior, plan_of }
+import ./rates { Money }
+import ./samples { example_club, junior, plan_of }
 import ./screens { after_keys, escape }
 
 fn plan_with_pitch_at(x: u8) -> Plan { plan_of([junior(x, 10, "Sat 10-16")]) }
 
 fn plan_on_disk() -> Plan? { plan_json.decode(try read_file("club.json")) }
+
+// What each layout costs, in the plan that's in this file.
+fn costs_in(name: Str) -> List<Money>? {
+  plan = plan_json.decode(try read_file(name))
+  plan.layouts.map(layout => plan.bill_for(layout.pitches).cost)
+}
 
 fn start_planner() -> HostProcess { start_command("club.json", has_terminal: true) }
 
@@ -206,5 +213,21 @@ test "every kind of change is saved before a hand can press the next key" with s
     type_and_wait(planner, keys, 100ms)
     expect plan_on_disk() == after_keys(plan_with_pitch_at(10), keys).app.plan
     expect plan_on_disk() != plan_with_pitch_at(10)
+  })
+}
+
+test "looking at another layout doesn't stop someone else from saving" with scenarios {
+  run_as_written()  // The shorter tests above are the ones that are rerun with damaged input.
+  scenarios.run(main.main, autostart: false, () => {
+    write_file("club.json", plan_json.encode(example_club()))
+    type_and_wait(start_planner(), "nq")
+    before = read_file("club.json")
+    (first, second) = (start_planner(), start_planner())
+    wait(1s)
+    for key in ["]", "q"] { type_and_wait(first, key) }
+    expect first.exit_code() == 0 and read_file("club.json") == before
+
+    type_and_wait(second, "s1")
+    expect costs_in("club.json") == [5_737.50, 5_475.00]
   })
 }
