@@ -82,6 +82,11 @@ pub fn Plan.restore(
   Plan { season, field, layouts, current, rates, posts }
 }
 
+// Whether they're the same, apart from which layout is showing.
+pub fn Plan.has_same_work(self, other: Plan) -> Bool {
+  Plan { ..self, current: 0 } == Plan { ..other, current: 0 }
+}
+
 pub fn Plan.layout(self) -> read Layout { @layouts[@current] }
 
 pub fn Plan.pitches(self) -> [Pitch] { @layouts[@current].pitches }
@@ -143,6 +148,8 @@ pub fn Plan.remove_pitch(edit self, index: Size) {
 }
 
 pub fn Plan.switch_layout(edit self, step: Int) {
+  claim @has_same_work(old self)
+
   @current = (@current + step).floor_mod(@layouts.size)
 }
 

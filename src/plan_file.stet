@@ -51,6 +51,11 @@ pub fn PlanFile.save(edit self, path: Path, plan: Plan) {
   claim @last_attempt == old @last_attempt
     or (@last_attempt is some(bytes) and plan_json.spells(bytes, plan))
 
+  // Looking can't get in anyone's way, or be refused.
+  claim if old @plan is some(saved) and saved.has_same_work(plan) {
+    succeeds and file_changes.Snapshot.replace_if_unchanged never called
+  }
+
   // A write that failed is never taken for a save.
   claim if succeeds { @plan == plan }
   claim @plan is none or @plan == old @plan or file_changes.Snapshot.replace_if_unchanged returned _

@@ -231,3 +231,38 @@ test "looking at another layout doesn't stop someone else from saving" with scen
     expect costs_in("club.json") == [5_737.50, 5_475.00]
   })
 }
+
+fn three_layouts() -> Plan { after_keys(plan_with_pitch_at(10), "nl\rnl\r").app.plan }
+
+test "no way of looking writes the file, or has anything to save at the end" with scenarios {
+  run_as_written()
+  keys = each("]", "[", "]]", "]\tz", "]pq", "]s", "]e\r", "]c\r", "]r\r", "]l", "]u")
+  (is_shared, is_quit) = (each(false, true), each(false, true))
+  scenarios.run(main.main, autostart: false, () => {
+    var contents = "  {plan_json.encode(three_layouts())}\n"
+    write_file("club.json", contents)
+    planner = start_planner()
+    wait(1s)
+    if is_shared {
+      contents = plan_json.encode(plan_with_pitch_at(50))
+      write_file("club.json", contents)
+    }
+
+    for typed in [keys, escape] { type_and_wait(planner, typed) }
+    expect not screen_of(planner).contains("Not saved")
+    type_and_wait(planner, if is_quit { "q" } else { "\x03" })
+    expect planner.exit_code() == (if is_quit { 0 } else { 130 })
+    expect read_file("club.json") == contents
+  })
+}
+
+test "the layout that's showing is saved along with the next change" with scenarios {
+  run_as_written()
+  scenarios.run(main.main, autostart: false, () => {
+    write_file("club.json", plan_json.encode(three_layouts()))
+    planner = start_planner()
+    for keys in ["[", "dw"] { type_and_wait(planner, keys) }
+    expect plan_on_disk() == after_keys(three_layouts(), "[dw").app.plan
+    expect plan_on_disk()?.current == 1
+  })
+}
