@@ -54,6 +54,7 @@ The field is made of 1 m squares. The middle of a goal line lasts 120 hours of m
 
 **The file**
 - The text that's written for a plan reads back as the same plan.
+- A save writes nothing if the plan differs from the one that was last read or saved only in which layout is showing.
 - Opening fails if the file can't be read as a plan. A save only asks to replace what this run has read or tried to write, a failed write is never taken for a save, and no other code touches a file. That a save goes through, and what the disk does with it, are only tested.
 
 The proofs are about calls that finish. They don't rule out a panic, or running out of memory, and they rely on the claims of Stet's standard library, such as those for JSON and sorting.

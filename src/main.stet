@@ -34,7 +34,7 @@ const retry_interval = 500ms
 type State { app: App, file: PlanFile, save_failure: Text? = none }
 
 fn State.keep_saved(edit self, path: Path) {
-  if @file.plan == @app.plan and @save_failure is none { return }
+  if @file.is_up_to_date(@app.plan) and @save_failure is none { return }
 
   // The first try is made at once, since the next key may suspend the program or keep it busy.
   if ui.after("save", 0ms) or ui.every("retry", retry_interval) {

@@ -35,6 +35,11 @@ pub fn PlanFile.open(path: Path) -> PlanFile {
   PlanFile { plan, contents, last_attempt: contents }
 }
 
+// Which layout is showing isn't a reason to save, though it's saved along with any change.
+pub fn PlanFile.is_up_to_date(self, plan: Plan) -> Bool {
+  @plan is some(saved) and saved.has_same_work(plan)
+}
+
 // Fails if someone else has changed the file, since saving would erase their work.
 pub fn PlanFile.save(edit self, path: Path, plan: Plan) {
   claim never uses files except [file_changes.snapshot, file_changes.Snapshot.replace_if_unchanged]
@@ -52,16 +57,16 @@ pub fn PlanFile.save(edit self, path: Path, plan: Plan) {
     or (@last_attempt is some(bytes) and plan_json.spells(bytes, plan))
 
   // Looking can't get in anyone's way, or be refused.
-  claim if old @plan is some(saved) and saved.has_same_work(plan) {
+  claim if (old self).is_up_to_date(plan) {
     succeeds and file_changes.Snapshot.replace_if_unchanged never called
   }
 
   // A write that failed is never taken for a save.
-  claim if succeeds { @plan == plan }
+  claim if succeeds { @plan == plan or (old self).is_up_to_date(plan) }
   claim @plan is none or @plan == old @plan or file_changes.Snapshot.replace_if_unchanged returned _
   claim if file_changes.Snapshot.replace_if_unchanged failed _ { @plan is none }
 
-  if @plan == plan { return }
+  if @is_up_to_date(plan) { return }
 
   found = file_changes.snapshot(path)
   if found.bytes != @contents and found.bytes != @last_attempt { fail io.error(path, :changed) }

@@ -199,7 +199,7 @@ test "every kind of change is saved before a hand can press the next key" with s
     "e!\r",
     "n",
     "nr!\r",
-    "n]",
+    "n]x",
     "n[X",
     "dw",
     "c0\r",
