@@ -266,3 +266,26 @@ test "the layout that's showing is saved along with the next change" with scenar
     expect plan_on_disk()?.current == 1
   })
 }
+
+test "work that can't be saved goes in a new file beside the first" with scenarios {
+  run_as_written()
+  is_quit = each(false, true)
+  scenarios.run(main.main, autostart: false, () => {
+    write_file("club.json", plan_json.encode(example_club()))
+    write_file("club.json.unsaved-1", "last week's")
+    (first, second) = (start_planner(), start_planner())
+    wait(1s)
+    type_and_wait(first, "nq")
+    for keys in ["s1", escape] { type_and_wait(second, keys) }
+    if is_quit { second.type_text("q") } else { second.signal(:hup) }
+    expect second.wait_for_exit(1s) is not none
+
+    expect costs_in("club.json") == [5_737.50, 5_737.50]
+    expect read_file("club.json.unsaved-1") == "last week's"
+    expect costs_in("club.json.unsaved-2") == [5_475.00]
+    if is_quit {
+      expect second.exit_code() == 1 and second.stderr().contains("club.json.unsaved-2")
+      expect not second.stdout().contains(`"layouts"`)
+    }
+  })
+}
