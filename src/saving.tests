@@ -289,3 +289,45 @@ test "work that can't be saved goes in a new file beside the first" with scenari
     }
   })
 }
+
+type Ending = keys(Text) | signal(SignalKind) | end_of_input
+
+test "however it ends, unsaved work takes the first free name, and no other" with scenarios {
+  run_as_written()
+  ending: Ending = each(
+    :keys("q"),
+    :keys("\x03"),
+    :keys("L\x03"),  // A move that isn't put down isn't part of the work.
+    :signal(:term),
+    :signal(:hup),
+    :signal(:int),
+    :signal(:quit),
+    :end_of_input,
+  )
+  (taken, free): (List<Int>, Int) = each(([], 1), ([2], 1), ([1, 3], 2), ([1, 2, 3], 4))
+  scenarios.run(main.main, autostart: false, () => {
+    write_file("club.json", plan_json.encode(plan_with_pitch_at(10)))
+    planner = start_planner()
+    wait(1s)
+    write_file("club.json", "someone else's")
+    for number in taken { write_file("club.json.unsaved-{number}", "") }
+    type_and_wait(planner, "l\r")
+    match ending {
+      :keys(keys) => planner.type_text(keys)
+      :signal(signal) => planner.signal(signal)
+      :end_of_input => planner.close_input()
+    }
+
+    expect planner.wait_for_exit(1s) is some(code) and code != 0
+    power_loss()
+    expect read_file("club.json") == "someone else's"
+    for number in 1..=5 {
+      found = read_file("club.json.unsaved-{number}")
+      if number == free {
+        expect found == plan_json.encode(plan_with_pitch_at(11))
+      } else {
+        expect found == if taken.has(number) { some("") } else { none }
+      }
+    }
+  })
+}
