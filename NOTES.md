@@ -7,7 +7,6 @@
 - **Should a suggestion spare last summer's new turf?** Here it only lowers this season's bill, so it can add to "paid for twice", or to next season's bill. It could instead be held back if more turf would be paid for twice.
 - **Is new turf still new once wear is drawn on it?** Here it becomes ordinary grass, so it stays on the bill if it wears out, but isn't counted as paid for twice. A square could instead remember both.
 - **May a pitch or its margin stand over a post?** Here it may, since the spec only names fences and paths. To keep pitches off a post, draw a square of fence there.
-- **Where should a plan go if it can't be saved?** Here it's printed on quitting, since the program may only write the one file. That can fill over a thousand lines, and is lost if the terminal was closed. It could instead go in a second file beside the first.
 
 ## Rules that must always hold
 1. Two pitches that are booked at the same time never overlap.
@@ -17,6 +16,7 @@
 5. A suggested shift always lowers the estimated bill, by just what it says.
 6. The tape measurements lead to the pitch's corners, and each is right to the nearest centimetre.
 7. A saved plan comes back as it was at its last change, and a file that can't be read is never overwritten.
+8. Rescuing unsaved work never overwrites a file.
 
 ## Other rules
 - Pitches, margins and the field are in whole metres, up to 1,000. Posts are placed to the centimetre, and may stand outside the field.
@@ -35,4 +35,4 @@
 - A letter that's pressed with Alt, or within 50 ms of Esc, is never a command.
 - Undo goes back to the start of this run. Switching layouts isn't a step to undo.
 - A plan that's only looked at isn't written again, even on quitting. Switching layouts is only looking: the layout that's showing is saved along with the next change.
-- If the file was changed by someone else, it isn't overwritten. A save that fails is tried again twice a second, and the screen says "Not saved" until one goes through. A plan that can't be saved on quitting is printed instead, and the exit code is 1.
+- If the file was changed by someone else, it isn't overwritten. A save that fails is tried again twice a second, and the screen says "Not saved" until one goes through. Quitting with changes that can't be saved exits with 1.

@@ -8,6 +8,8 @@ A full-screen terminal program that fits full-size and junior soccer pitches ont
 
 It's laid out for a terminal of 80 by 24 or more. Press `?` for all the keys.
 
+If it ends with changes that it can't save, whether by quitting, a signal or a closed terminal, it writes the whole plan to `club.json.unsaved-1`, or the lowest number that's free, and gives that name on standard error. The new file opens like any plan. If that can't be written either, the plan is printed.
+
 ## A year with it
 1. `c` sets the size of the field, the two posts, the price of turf and how fast it wears.
 2. `d` draws fences, paths and last season's damage.
@@ -55,7 +57,8 @@ The field is made of 1 m squares. The middle of a goal line lasts 120 hours of m
 **The file**
 - The text that's written for a plan reads back as the same plan.
 - A save writes nothing if the plan differs from the one that was last read or saved only in which layout is showing.
-- Opening fails if the file can't be read as a plan. A save only asks to replace what this run has read or tried to write, a failed write is never taken for a save, and no other code touches a file. That a save goes through, and what the disk does with it, are only tested.
+- Opening fails if the file can't be read as a plan. A save only asks to replace what this run has read or tried to write, a failed write is never taken for a save, and no other code but the rescue of unsaved work touches a file. That a save goes through, and what the disk does with it, are only tested.
+- A rescue writes the whole plan, and only by a call that refuses a name that's taken. The plan is printed just if the rescue fails. Which name it takes, and that every way of ending leads to it, are only tested.
 
 The proofs are about calls that finish. They don't rule out a panic, or running out of memory, and they rely on the claims of Stet's standard library, such as those for JSON and sorting.
 

@@ -25,7 +25,7 @@ data Options {
 
 Options is cli.Cli { file as "FILE" }
 
-claim never uses files except [PlanFile.open, PlanFile.save]
+claim never uses files except [PlanFile.open, PlanFile.save, plan_file.rescue]
 
 // How long the program has to finish after a signal such as SIGTERM.
 const time_to_stop = 5s
@@ -70,12 +70,20 @@ fn edit_plan(take file: PlanFile, path: Path) -> u8 {
     io.report(1, "pitch-planner: can't use the terminal: {e}")
   }
 
-  state.file.save(path, state.app.plan) catch e {
-    Console.print(plan_json.encode(state.app.plan))
-    return io.report(1, "pitch-planner: not saved, so copy the plan above into a new file: {e}")
+  state.file.save(path, state.app.plan) catch e { return keep_unsaved(state.app.plan, path, e) }
+  exit_code
+}
+
+fn keep_unsaved(plan: Plan, path: Path, cause: io.Error) -> u8 {
+  claim before Console.print(_) { plan_file.rescue failed _ }
+  claim plan_file.rescue returned _ or Console.print called
+
+  rescued = plan_file.rescue(path, plan) catch _ {
+    Console.print(plan_json.encode(plan))
+    return io.report(1, "pitch-planner: not saved, so copy the plan above into a new file: {cause}")
   }
 
-  exit_code
+  io.report(1, "pitch-planner: not saved, so the plan is in {rescued}: {cause}")
 }
 
 fn print_report(file: PlanFile, path: Path) -> u8 {

@@ -44,7 +44,7 @@ test "it says so if there's no terminal" {
   expect main() == 1 and Log.lines.any(line => line.contains("can't use the terminal"))
 }
 
-test "a plan that can't be saved is printed, so that it isn't lost" {
+test "a plan that can't be saved in any file is printed, so that it isn't lost" {
   run_as_written()
   Fs.free_bytes = 0
   Stdin.after(1s, "a5\r\r")

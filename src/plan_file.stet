@@ -76,3 +76,23 @@ pub fn PlanFile.save(edit self, path: Path, plan: Plan) {
   found.replace_if_unchanged(path, encoded)
   (@plan, @contents) = (plan, encoded)
 }
+
+// Writes a plan that couldn't be saved in `path` to a new file beside it, and returns that file.
+pub fn rescue(path: Path, plan: Plan) -> Path {
+  // Unlike the other ways to write, this one fails if the name is taken.
+  claim never uses files except [io.save_new]
+
+  claim before io.save_new(_, bytes) { plan_json.spells(bytes, plan) }
+  claim if succeeds {
+    any io.save_new(written, _) returned _ { written.bytes == result.bytes }
+  }
+
+  encoded = plan_json.encode(plan)
+  var number = 0
+  loop {
+    number += 1
+    beside: Path = "{path}.unsaved-{number}"
+    io.save_new(beside, encoded) catch io.Error { reason: :exists, .. } { continue }
+    return beside
+  }
+}

@@ -44,3 +44,25 @@ test "someone else's change is refused however often the save is tried" {
 
   expect PlanFile.open("club.json").plan == plan_of([junior(3, 3)])
 }
+
+test "if several people's work is rescued at once, each gets a file of its own" {
+  plans = [plan_of([]), plan_of([junior(3, 3)]), plan_of([junior(9, 9)])]
+  names = tasks.map(plans, 3, plan => rescue("club.json", plan).display())
+  for number in 1..=3 {
+    path: Path = "club.json.unsaved-{number}"
+    expect names.find(path.display()) is some(whose) and PlanFile.open(path).plan == plans[whose]
+  }
+}
+
+test "whatever the disk does, a rescue keeps the last one, and only names a whole plan" {
+  (earlier, plan) = (plan_of([]), plan_of([junior(3, 3)]))
+  _ = rescue("club.json", earlier)
+  is_rescued = simulate(() => {
+    _ = rescue("club.json", plan) catch _ { return false }
+    true
+  })
+
+  expect PlanFile.open("club.json.unsaved-1").plan == earlier
+  found = PlanFile.open("club.json.unsaved-2").plan
+  expect found == plan or (found is none and not is_rescued)
+}

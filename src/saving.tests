@@ -97,7 +97,7 @@ test "of two people with the same file open, the second to change it is refused"
     for planner in [second, first] { type_and_wait(planner, "q") }
     expect first.exit_code() == 0 and plan_on_disk() == plan_with_pitch_at(11)
     expect second.exit_code() == 1
-    expect second.stdout().contains(plan_json.encode(plan_with_pitch_at(20)))
+    expect read_file("club.json.unsaved-1") == plan_json.encode(plan_with_pitch_at(20))
   })
 }
 
