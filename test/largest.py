@@ -8,6 +8,7 @@ import signal
 import struct
 import subprocess
 import termios
+import time
 
 PROGRAM = os.environ["PROGRAM"]
 SIDE = 1000
@@ -38,8 +39,8 @@ def write_plan():
         json.dump(plan, file)
 
 
-def report():
-    return subprocess.check_output([PROGRAM, "club.json", "--print"], encoding="utf-8")
+def report(name="club.json"):
+    return subprocess.check_output([PROGRAM, name, "--print"], encoding="utf-8")
 
 
 def bill():
@@ -47,24 +48,49 @@ def bill():
     return float(row.split()[-2].replace(",", ""))
 
 
-def type_keys(keys):
+def read_until(keyboard, text):
+    screen = b""
+    while text not in screen:
+        screen += os.read(keyboard, 4096)
+
+
+def start():
     keyboard, terminal = pty.openpty()
     fcntl.ioctl(terminal, termios.TIOCSWINSZ, struct.pack("4H", 50, 160, 0, 0))
     program = subprocess.Popen([PROGRAM, "club.json"], stdin=terminal, stdout=terminal)
     os.close(terminal)
+    read_until(keyboard, b"Turf bill")
+    return program, keyboard
 
-    screen = b""
-    while b"Turf bill" not in screen:
-        screen += os.read(keyboard, 4096)
 
-    os.write(keyboard, keys)
+def finish(program, keyboard):
     try:
         while os.read(keyboard, 4096):
             pass
     except OSError:
         pass  # The program has closed its terminal.
 
-    assert program.wait() == 0
+    return program.wait()
+
+
+def type_keys(keys):
+    program, keyboard = start()
+    os.write(keyboard, keys)
+    assert finish(program, keyboard) == 0
+
+
+def stop_while_busy_with_unsaved_work():
+    program, keyboard = start()
+    with open("club.json", "a") as file:
+        file.write(" ")
+
+    os.write(keyboard, b"n")
+    read_until(keyboard, b"Not saved")
+    os.write(keyboard, b"s11111")  # Each of these keys searches every pitch again.
+    time.sleep(0.5)
+    program.terminate()
+    assert finish(program, keyboard) == -signal.SIGTERM
+    assert "Layout 2" in report("club.json.unsaved-1")
 
 
 signal.alarm(300)
@@ -72,6 +98,8 @@ write_plan()
 before = bill()
 type_keys(b"s1" + ESC + b"q")
 assert 0 < bill() < before
+
+stop_while_busy_with_unsaved_work()
 
 type_keys(b"lj\rza1\r\rp" + ESC + b"dbLJ5" + ESC + b"c\rEyq")
 assert report().startswith("Turf costs for season 2")
