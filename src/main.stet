@@ -27,8 +27,9 @@ Options is cli.Cli { file as "FILE" }
 
 claim never uses files except [PlanFile.open, PlanFile.save, plan_file.rescue]
 
-// How long the program has to finish after a signal such as SIGTERM.
-const time_to_stop = 5s
+// How long the screen has to close after a signal such as SIGTERM. After that, unsaved work is
+// lost, and on the largest field each key that was typed ahead may take over a second.
+const time_to_stop = 2m
 const retry_interval = 500ms
 
 type State { app: App, file: PlanFile, save_failure: Text? = none }
