@@ -44,6 +44,12 @@ test "it says so if there's no terminal" {
   expect main() == 1 and Log.lines.any(line => line.contains("can't use the terminal"))
 }
 
+test "a start with no terminal creates no file" {
+  Terminal.attached = false
+  Env.arguments = ["new.json"]
+  expect main() == 1 and Fs.files.is_empty()
+}
+
 test "a plan that can't be saved in any file is printed, so that it isn't lost" {
   run_as_written()
   Fs.free_bytes = 0
