@@ -331,3 +331,21 @@ test "however it ends, unsaved work takes the first free name, and no other" wit
     }
   })
 }
+
+test "whatever keeps the screen from opening, no file is written" with scenarios {
+  (has_terminal, has_piped_output, has_piped_input) =
+    each((false, false, false), (true, true, false), (true, false, true))
+  contents: Text? = each(none, "  {plan_json.encode(plan_of([]))}")
+  scenarios.run(main.main, autostart: false, () => {
+    if contents is some(text) { write_file("club.json", text) }
+    piped_input = if has_piped_input { some("q".bytes) } else { none }
+    planner = start_command(
+      "club.json",
+      piped_input: piped_input,
+      has_piped_output: has_piped_output,
+      has_terminal: has_terminal,
+    )
+    expect planner.wait_for_exit(1s) == 1
+    expect read_file("club.json") == contents and read_file("club.json.unsaved-1") is none
+  })
+}
