@@ -35,5 +35,6 @@
 - A letter that's pressed with Alt, or within 50 ms of Esc, is never a command.
 - Undo goes back to the start of this run. Switching layouts isn't a step to undo.
 - A plan that's only looked at isn't written again, even on quitting. Switching layouts is only looking: the layout that's showing is saved along with the next change.
+- A missing file is only created once the screen has opened.
 - If the file was changed by someone else, it isn't overwritten. A save that fails is tried again twice a second, and the screen says "Not saved" until one goes through. Quitting with changes that can't be saved exits with 1.
 - After a signal, the program has two minutes to finish the keys that it has read. Then it's stopped, with no last save.

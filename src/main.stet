@@ -32,7 +32,7 @@ claim never uses files except [PlanFile.open, PlanFile.save, plan_file.rescue]
 const time_to_stop = 2m
 const retry_interval = 500ms
 
-type State { app: App, file: PlanFile, save_failure: Text? = none }
+type State { app: App, file: PlanFile, has_started: Bool = false, save_failure: Text? = none }
 
 fn State.keep_saved(edit self, path: Path) {
   if @file.is_up_to_date(@app.plan) and @save_failure is none { return }
@@ -47,6 +47,7 @@ fn State.keep_saved(edit self, path: Path) {
 // Takes over the terminal, runs the view until it ends, and then puts the terminal back.
 fn run_on_screen(edit state: State, path: Path) -> ui.Ending {
   (ending, received) = terminal.full_screen(time_to_stop, screen => with ScreenIo = screen.io() {
+    state.has_started = true
     options = ui.Options { uses_mouse: false }
     ui.run(edit state, options, (edit draft, edit provider) => with ui.View = edit provider {
       view.show(edit draft.app, draft.save_failure)
@@ -70,6 +71,9 @@ fn edit_plan(take file: PlanFile, path: Path) -> u8 {
   } catch e {
     io.report(1, "pitch-planner: can't use the terminal: {e}")
   }
+
+  // A terminal that fails later on may leave work to save, but one that never opened can't.
+  if not state.has_started { return exit_code }
 
   state.file.save(path, state.app.plan) catch e { return keep_unsaved(state.app.plan, path, e) }
   exit_code
