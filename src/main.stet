@@ -88,7 +88,7 @@ fn keep_unsaved(plan: Plan, path: Path, cause: io.Error) -> u8 {
     return io.report(1, "pitch-planner: not saved, so copy the plan above into a new file: {cause}")
   }
 
-  io.report(1, "pitch-planner: not saved, so the plan is in {rescued}: {cause}")
+  io.report(1, "pitch-planner: not saved: {cause}. The plan is in {rescued}")
 }
 
 fn print_report(file: PlanFile, path: Path) -> u8 {
