@@ -5,6 +5,7 @@ import ./geometry { Metres }
 import ./pitch { Pitch }
 import ./plan { Plan }
 import ./plan_json
+import ./tape { Posts }
 
 const example_json: Str = embed "../examples/club.json"
 
@@ -20,4 +21,9 @@ pub fn plan_of(pitches: [Pitch]) -> Plan {
   var plan = Plan.new(Field.new(100, 60))
   for index, pitch in pitches { plan.place(index, pitch) }
   plan
+}
+
+// The plan as it would open if its file had these posts, wherever the pitches are.
+pub fn with_posts(plan: Plan, posts: Posts) -> Plan {
+  Plan.restore(plan.season, plan.field, plan.layouts, plan.current, plan.rates, posts)
 }
