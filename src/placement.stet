@@ -3,6 +3,7 @@ import ./booking { Booking, Day }
 import ./field { Field, Obstacle }
 import ./geometry { Metres }
 import ./pitch { Direction, Pitch }
+import ./tape { Post }
 
 pub type Conflict = blocked(Obstacle) | double_booked(other_pitch: Text, its_booking: Booking)
 
@@ -152,6 +153,14 @@ spec fn is_within(pitch: Pitch, metres: Int, x: Int, y: Int) -> Bool {
   along = if pitch.direction is :east_west { x - pitch.x } else { y - pitch.y }
   across = if pitch.direction is :east_west { y - pitch.y } else { x - pitch.x }
   -metres <= along < pitch.length + metres and -metres <= across < pitch.width + metres
+}
+
+// A player could run into it. This is in centimetres, and the margin's outer edge doesn't count.
+pub spec fn is_a_hazard(post: Post, pitch: Pitch) -> Bool {
+  (east, south) = (post.x.units - 100 * pitch.x, post.y.units - 100 * pitch.y)
+  (along, across) = if pitch.direction is :east_west { (east, south) } else { (south, east) }
+  -100 * pitch.margin < along < 100 * (pitch.length + pitch.margin)
+    and -100 * pitch.margin < across < 100 * (pitch.width + pitch.margin)
 }
 
 spec fn is_in_use(pitch: Pitch, day: Day, minute: Int) -> Bool {

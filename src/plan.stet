@@ -7,7 +7,7 @@ import ./pitch { Name, Pitch, unused_name }
 import ./placement { Conflict, fits, is_safe }
 import ./rates { Rates }
 import ./summer
-import ./tape { Post, Posts }
+import ./tape { Post, PostName, Posts }
 
 pub data Layout { name: Name, pitches: List<Pitch> }
 
@@ -19,7 +19,7 @@ pub type Plan {
   pub readonly layouts: List<Layout>,
   pub readonly current: Size,
   pub rates: Rates,
-  pub posts: Posts,
+  pub readonly posts: Posts,
 } where current < layouts.size
   claim are_safe(@field, @layouts)
   claim have_separate_bookings(@layouts)
@@ -30,6 +30,28 @@ pub type Plan {
   claim every method except [remove_layout] {
     every index, layout in old @layouts { index == old @current or @layouts.get(index) == layout }
   }
+  // A file may have a post on a pitch, but no change puts one there.
+  claim every method {
+    has_no_new_hazard(@layouts, @posts, old @layouts, old @posts)
+  }
+
+// If a post is on a pitch or its margin, both were already just where they are.
+spec fn has_no_new_hazard(
+  layouts: [Layout],
+  posts: Posts,
+  old_layouts: [Layout],
+  old_posts: Posts,
+) -> Bool {
+  every layout in layouts {
+    every pitch in layout.pitches {
+      every name: PostName {
+        if placement.is_a_hazard(posts.at(name), pitch) {
+          posts.at(name) == old_posts.at(name) and any was in old_layouts { was.pitches.has(pitch) }
+        }
+      }
+    }
+  }
+}
 
 spec fn are_safe(field: Field, layouts: [Layout]) -> Bool {
   every layout in layouts { is_safe(field, layout.pitches) }
@@ -186,6 +208,8 @@ pub fn Plan.set_field(edit self, take field: Field) {
   check_layouts(field, @layouts)
   @field = field
 }
+
+pub fn Plan.set_posts(edit self, posts: Posts) { @posts = posts }
 
 // Moves on a year, as if the current layout had been played.
 pub fn Plan.end_season(edit self) {

@@ -1,6 +1,6 @@
 import ./pitch { Name, Pitch }
 import ./pattern { Pattern }
-import ./samples { example_club, junior, plan_of }
+import ./samples { example_club, junior, plan_of, with_posts }
 import ./screens { after_keys }
 
 test "a plan comes back as it was saved" (
@@ -15,7 +15,8 @@ test "a plan comes back as it was saved" (
   ])
   plan.end_season()
   plan.copy_layout()
-  (plan.rates, plan.posts) = (rates, posts)
+  plan.rates = rates
+  plan = with_posts(plan, posts)
 
   var field = plan.field
   for (at, square) in squares { field.set(Int(at) % 100, Int(at) / 100, square) }

@@ -63,7 +63,7 @@ test "each corner is measured from both posts" {
 
 test "the posts are given where they stand, and the tapes run from there" {
   var plan = plan_of([Pitch { ..junior(30, 10), direction: :north_south }])
-  plan.posts = Posts { a: tape.Post { x: -4.5, y: 12.25 }, b: tape.Post { x: 103, y: 41.07 } }
+  plan.set_posts(Posts { a: tape.Post { x: -4.5, y: 12.25 }, b: tape.Post { x: 103, y: 41.07 } })
   expect text(plan).contains("""
     From the field's north-west corner:
       Post A is -4.50 m east and 12.25 m south.

@@ -12,6 +12,15 @@ pub data Post { x: Coordinate, y: Coordinate }
 
 pub data Posts { a: Post, b: Post } where a != b, "the posts have to be in different places"
 
+pub table PostName | title: Str {
+  a                | "A"
+  b                | "B"
+}
+
+pub fn Posts.at(self, name: PostName) -> Post {
+  if name is :a { @a } else { @b }
+}
+
 // Two tapes meet at two places, one on each side of the line between the posts. This is the side as
 // it's seen from post A, facing post B.
 pub table Hand | title: Str {
