@@ -6,7 +6,6 @@
 - **Does any pitch need to lie at an angle?** Here each runs east to west or north to south.
 - **Should a suggestion spare last summer's new turf?** Here it only lowers this season's bill, so it can add to "paid for twice", or to next season's bill. It could instead be held back if more turf would be paid for twice.
 - **Is new turf still new once wear is drawn on it?** Here it becomes ordinary grass, so it stays on the bill if it wears out, but isn't counted as paid for twice. A square could instead remember both.
-- **May a pitch or its margin stand over a post?** Here it may, since the spec only names fences and paths. To keep pitches off a post, draw a square of fence there.
 
 ## Rules that must always hold
 1. Two pitches that are booked at the same time never overlap.
@@ -17,11 +16,15 @@
 6. The tape measurements lead to the pitch's corners, and each is right to the nearest centimetre.
 7. A saved plan comes back as it was at its last change, and a file that can't be read is never overwritten.
 8. Rescuing unsaved work never overwrites a file.
+9. No change puts a post inside a pitch or its margin.
+10. A plan that an earlier version could open still opens, with the same bills and tapes.
 
 ## Other rules
 - Pitches, margins and the field are in whole metres, up to 1,000. Posts are placed to the centimetre, and may stand outside the field.
 - The edge of the field counts as a fence. A margin may touch a fence or a path, and gets no wear.
 - Times are on the 24-hour clock, and the hours from 1 to 7 are always shown with a zero. A booking lies within one day, and may start as another ends. One pitch's own bookings can't overlap.
+- A post may stand exactly on a margin's outer edge. Moving one inside a pitch or margin of any layout is refused, even from elsewhere on the same pitch. The refusal names the post and the pitch.
+- A plan that was saved with a post inside a pitch or margin opens with nothing moved, and the sidebar and the report say which post is in the way. That pitch can only be put down, edited or shifted so that it's clear of the posts. The rest works as usual, so copying its layout copies the pitch as it stands, and undo can put it back.
 - All layouts share the field, its damage, the posts and the rates. A fence, a path or a smaller field is refused if it would cut into any layout.
 - A new pitch starts at the first place where it fits, row by row from the north-west, and is only turned if it has to be. That may be on a pitch that's booked at other times.
 - A new pitch or layout is offered a name that isn't in use. A name that's typed may repeat another.

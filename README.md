@@ -34,6 +34,7 @@ The field is made of 1 m squares. The middle of a goal line lasts 120 hours of m
 **Safety**
 - In every layout, even one that was read from an edited file, two pitches that are in use in the same minute never overlap, and neither is in the other's margin.
 - No pitch or margin covers a fence or a path, or leaves the field.
+- A pitch is only put down clear of both posts, and a post is only moved to where it's clear of every layout's pitches and margins. After any change, a post that's on a pitch or margin was already there, on that same pitch. Such a plan can come from a file, and still opens. Undo just brings back an earlier plan, which is only tested.
 - The search for room for a new pitch finds a place that keeps those rules, if there's one either way round.
 
 **The bill**

@@ -153,7 +153,7 @@ pub fn App.submit_pitch(edit self) {
   @mode = :moving(HeldPitch { index, pitch })
   if index < @plan.pitches().size { return @put_down() }
 
-  if placement.find_room(@plan.field, @plan.pitches(), pitch) is some(placed) {
+  if placement.find_room(@plan.field, @plan.posts, @plan.pitches(), pitch) is some(placed) {
     @mode = :moving(HeldPitch { index, pitch: placed })
     @notice = :news("Move it with the arrows, and press Enter to put it down.")
   }

@@ -3,15 +3,19 @@ import ./booking { Booking, Day }
 import ./field { Field, Obstacle }
 import ./geometry { Metres }
 import ./pitch { Direction, Pitch }
-import ./tape { Post }
+import ./tape { Post, PostName, Posts }
 
-pub type Conflict = blocked(Obstacle) | double_booked(other_pitch: Text, its_booking: Booking)
+pub type Conflict =
+  | blocked(Obstacle)
+  | double_booked(other_pitch: Text, its_booking: Booking)
+  | over_post(PostName)
 
 pub fn Conflict.message(self, pitch_name: Str) -> Text {
   match self {
     :blocked(obstacle) => "{pitch_name} or its margin would cross {obstacle.title}."
     :double_booked(other, booking) =>
       "{pitch_name} is too close to {other}, which plays {booking.text()}."
+    :over_post(name) => "{pitch_name} or its margin would cover post {name.title}."
   }
 }
 
@@ -23,6 +27,13 @@ pub spec fn is_safe(field: Field, pitches: [Pitch]) -> Bool {
 pub spec fn fits(field: Field, pitches: [Pitch], index: Int, pitch: Pitch) -> Bool {
   field.is_all_turf(pitch.area_with_margin())
     and every other in 0..pitches.size { other == index or can_share_field(pitch, pitches[other]) }
+}
+
+// A pitch that's put down has to clear the posts too. One that was saved over a post may stay.
+pub spec fn may_go(field: Field, posts: Posts, pitches: [Pitch], index: Int, pitch: Pitch) -> Bool {
+  fits(field, pitches, index, pitch)
+    and not is_a_hazard(posts.a, pitch)
+    and not is_a_hazard(posts.b, pitch)
 }
 
 spec fn can_share_field(a: Pitch, b: Pitch) -> Bool {
@@ -54,38 +65,55 @@ fn clashing_booking(pitch: Pitch, other: Pitch) -> Booking? {
   other.bookings.first_where(theirs => pitch.bookings.any(ours => ours.clashes_with(theirs)))
 }
 
-spec fn has_no_room(field: Field, pitches: [Pitch], pitch: Pitch) -> Bool {
+pub fn is_in_the_way(post: Post, pitch: Pitch) -> Bool {
+  claim result == is_a_hazard(post, pitch)
+
+  area = pitch.area_with_margin()
+  100 * area.left < post.x.units < 100 * area.right
+    and 100 * area.top < post.y.units < 100 * area.bottom
+}
+
+pub fn posts_in_the_way(posts: Posts, pitch: Pitch) -> List<PostName> {
+  claim every name: PostName { result.has(name) == is_a_hazard(posts.at(name), pitch) }
+  claim result.is_empty() == not (is_a_hazard(posts.a, pitch) or is_a_hazard(posts.b, pitch))
+
+  PostName.all.filter(name => is_in_the_way(posts.at(name), pitch))
+}
+
+spec fn has_no_room(field: Field, posts: Posts, pitches: [Pitch], pitch: Pitch) -> Bool {
   every x: Metres {
     every y: Metres {
-      not fits(field, pitches, pitches.size, Pitch { ..pitch, x, y })
+      not may_go(field, posts, pitches, pitches.size, Pitch { ..pitch, x, y })
     }
   }
 }
 
 // Finds somewhere to start a new pitch, and only turns it if it has to.
-pub fn find_room(field: Field, pitches: [Pitch], pitch: Pitch) -> Pitch? {
+pub fn find_room(field: Field, posts: Posts, pitches: [Pitch], pitch: Pitch) -> Pitch? {
   claim if result is some(placed) {
-    fits(field, pitches, pitches.size, placed)
+    may_go(field, posts, pitches, pitches.size, placed)
       and placed == Pitch { ..pitch, x: placed.x, y: placed.y, direction: placed.direction }
   }
 
   claim if result is none {
-    every direction: Direction { has_no_room(field, pitches, Pitch { ..pitch, direction }) }
+    every direction: Direction {
+      has_no_room(field, posts, pitches, Pitch { ..pitch, direction })
+    }
   }
 
-  first_place(field, pitches, pitch)
-    else first_place(field, pitches, Pitch { ..pitch, direction: pitch.direction.turned })
+  first_place(field, posts, pitches, pitch)
+    else first_place(field, posts, pitches, Pitch { ..pitch, direction: pitch.direction.turned })
 }
 
 // Tries each square in turn as the south-east corner of the pitch's margin. It remembers the
 // obstacles that it has passed, so that it looks at each square only once.
-fn first_place(field: Field, pitches: [Pitch], pitch: Pitch) -> Pitch? {
+fn first_place(field: Field, posts: Posts, pitches: [Pitch], pitch: Pitch) -> Pitch? {
   claim if result is some(placed) {
-    fits(field, pitches, pitches.size, placed)
+    may_go(field, posts, pitches, pitches.size, placed)
       and placed == Pitch { ..pitch, x: placed.x, y: placed.y }
   }
 
-  claim if result is none { has_no_room(field, pitches, pitch) }
+  claim if result is none { has_no_room(field, posts, pitches, pitch) }
 
   rivals = pitches.filter(other => clashing_booking(pitch, other) is not none)
   needed = pitch.area_with_margin()
@@ -104,7 +132,7 @@ fn first_place(field: Field, pitches: [Pitch], pitch: Pitch) -> Pitch? {
       invariant -1 <= blocked_column < right
         and (blocked_column == -1 or blocked_rows[blocked_column] >= top)
       invariant every x in blocked_column + 1..right { blocked_rows[x] < top }
-      invariant is_ruled_out_before(field, pitches, pitch, right, bottom)
+      invariant is_ruled_out_before(field, posts, pitches, pitch, right, bottom)
 
       if not square.is_turf() { blocked_rows[right] = bottom }
       if blocked_rows[right] >= top { blocked_column = right }
@@ -112,6 +140,7 @@ fn first_place(field: Field, pitches: [Pitch], pitch: Pitch) -> Pitch? {
       if blocked_column >= left { continue }
 
       (placed.x, placed.y) = (left + pitch.margin, top + pitch.margin)
+      if not posts_in_the_way(posts, placed).is_empty() { continue }
       if not rivals.any(rival => are_close(placed, rival)) { return placed }
     }
   }
@@ -131,6 +160,7 @@ spec fn is_last_obstacle(field: Field, x: Int, blocked: Int, end: Int) -> Bool {
 // The pitch doesn't fit with the corner of its margin on any square that comes before this one.
 spec fn is_ruled_out_before(
   field: Field,
+  posts: Posts,
   pitches: [Pitch],
   pitch: Pitch,
   column: Int,
@@ -141,7 +171,7 @@ spec fn is_ruled_out_before(
       tried = Pitch { ..pitch, x, y }
       area = tried.area_with_margin()
       not (area.bottom <= row or (area.bottom == row + 1 and area.right <= column))
-        or not fits(field, pitches, pitches.size, tried)
+        or not may_go(field, posts, pitches, pitches.size, tried)
     }
   }
 }

@@ -4,7 +4,7 @@ import ./bill { Bill }
 import ./booking
 import ./field { Field }
 import ./pitch { Name, Pitch, unused_name }
-import ./placement { Conflict, fits, is_safe }
+import ./placement { Conflict, is_a_hazard, is_safe, may_go }
 import ./rates { Rates }
 import ./summer
 import ./tape { Post, PostName, Posts }
@@ -45,7 +45,7 @@ spec fn has_no_new_hazard(
   every layout in layouts {
     every pitch in layout.pitches {
       every name: PostName {
-        if placement.is_a_hazard(posts.at(name), pitch) {
+        if is_a_hazard(posts.at(name), pitch) {
           posts.at(name) == old_posts.at(name) and any was in old_layouts { was.pitches.has(pitch) }
         }
       }
@@ -130,8 +130,16 @@ pub fn Plan.bill_for(self, pitches: [Pitch]) -> Bill {
   bill.estimate(@field, pitches, @rates)
 }
 
+pub spec fn Plan.allows(self, index: Size, pitch: Pitch) -> Bool {
+  may_go(@field, @posts, @pitches(), index, pitch)
+}
+
+// Says why `pitch` can't be put down, or returns none if it can.
 pub fn Plan.conflict(self, index: Size, pitch: Pitch) -> Conflict? {
-  placement.conflict(@field, @pitches(), index, pitch)
+  claim (result is none) == @allows(index, pitch)
+
+  if placement.conflict(@field, @pitches(), index, pitch) is some(conflict) { return conflict }
+  :over_post(try placement.posts_in_the_way(@posts, pitch).first())
 }
 
 // `pitches` with the one at `index` replaced, or with one more if `index` is just past them.
@@ -155,7 +163,7 @@ pub fn with_pitch(pitches: [Pitch], index: Size, pitch: Pitch) -> List<Pitch> {
 pub fn Plan.place(edit self, index: Size, pitch: Pitch) {
   require index <= @pitches().size, booking.are_separate(pitch.bookings)
 
-  claim succeeds == fits(old @field, (old self).pitches(), index, pitch)
+  claim succeeds == (old self).allows(index, pitch)
   claim if succeeds { @pitches() == placed((old self).pitches(), index, pitch) }
   claim if fails { self == old self }
 
@@ -209,7 +217,23 @@ pub fn Plan.set_field(edit self, take field: Field) {
   @field = field
 }
 
-pub fn Plan.set_posts(edit self, posts: Posts) { @posts = posts }
+// A post that's moved has to clear every layout. One that isn't may stay in a pitch's way.
+pub fn Plan.set_posts(edit self, posts: Posts) {
+  claim succeeds == has_no_new_hazard(old @layouts, posts, old @layouts, old @posts)
+  claim if succeeds { @posts == posts and @layouts == old @layouts } else { self == old self }
+
+  for layout in @layouts {
+    for pitch in layout.pitches {
+      for name in placement.posts_in_the_way(posts, pitch) {
+        if posts.at(name) != @posts.at(name) {
+          fail Refusal { layout: layout.name, pitch: pitch.name, conflict: :over_post(name) }
+        }
+      }
+    }
+  }
+
+  @posts = posts
+}
 
 // Moves on a year, as if the current layout had been played.
 pub fn Plan.end_season(edit self) {

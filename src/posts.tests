@@ -1,7 +1,7 @@
 // Posts and pitches, through the whole interface. First XI's margin ends 109 m east.
 import ./plan { Plan }
 import ./report
-import ./samples { example_club, with_posts }
+import ./samples { example_club, plan_of, with_posts }
 import ./screens { Outcome, after_keys, clear, escape }
 import ./shifts { Shift, Suggestion }
 import ./tape { Post, Posts }
@@ -69,4 +69,26 @@ test "everything else still works in a plan that was saved with a post on a pitc
   expect after_keys(plan, "n").app.plan.layouts.size == 2
   expect after_keys(plan, "\tj\r").app.plan.pitches()[1].y == 11
   expect after_keys(plan, "xu").app.plan == plan
+}
+
+test "a post can't be moved onto a layout that isn't showing, or along a pitch that it's on" {
+  plan = each(after_keys(example_club(), "nx").app.plan, club_saved_with_post_on_the_pitch())
+  refused = set_post_a(plan, "101, 40")
+  expect refused.app.plan == plan
+  expect refused.screen.contains("As usual: First XI or its margin would cover post A.")
+  expect set_post_a(plan, "110, 40").app.plan.posts.a == Post { x: 110, y: 40 }
+}
+
+test "if both posts are in a pitch's way, both are named" {
+  posts = Posts { a: Post { x: 100, y: 40 }, b: Post { x: 3.01, y: 72.99 } }
+  plan = with_posts(example_club(), posts)
+  for shown in [after_keys(plan, "").screen, report.text(plan)] {
+    expect shown.contains("Post A is in the way") and shown.contains("Post B is in the way")
+  }
+}
+
+test "a new pitch starts at the first place that's clear of the posts" {
+  plan = with_posts(plan_of([]), Posts { a: Post { x: 10.5, y: 10 }, b: Post { x: 54, y: 10 } })
+  pitches = after_keys(plan, "a5\r\r").app.plan.pitches()
+  expect pitches.map(pitch => (pitch.x, pitch.y)) == [(14, 3)]
 }

@@ -2,6 +2,7 @@
 import unicode
 import ./bill { money_text }
 import ./pitch { Pitch }
+import ./placement
 import ./plan { Plan }
 import ./tape { Corner, Posts }
 
@@ -70,7 +71,11 @@ fn measurements(pitch: Pitch, posts: Posts) -> Text {
     rows.push(["  {corner.title}", "{found.from_a} m", "{found.from_b} m", side])
   }
 
+  warnings = placement.posts_in_the_way(posts, pitch)
+    .map(name => "  Post {name.title} is in the way of {pitch.name}.\n")
+
   "{pitch.name}: {pitch.length} x {pitch.width} m, played {pitch.direction.title}, "
     + "diagonal {tape.diagonal(pitch)} m\n"
+    + warnings.join("")
     + unicode.format_table(rows, [:left, :right, :right])
 }

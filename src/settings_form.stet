@@ -38,7 +38,7 @@ pub fn SettingsForm.applied_to(self, take plan: Plan) -> Plan {
     fail Invalid { message: "The posts have to be in different places." }
   }
 
-  plan.set_posts(Posts { a, b })
+  plan.set_posts(Posts { a, b }) catch refusal { fail Invalid { message: refusal.message() } }
 
   plan.rates = Rates {
     turf_price: read_price(@turf_price),

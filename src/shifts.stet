@@ -4,7 +4,6 @@ part shift_search, proofs/shifts
 import ./bill { exact_cost, worn_squares }
 import ./geometry { Metres }
 import ./pitch { Pitch }
-import ./placement { fits }
 import ./plan { Plan, with_pitch }
 import ./rates { Money, Rates }
 import ./wear
@@ -45,7 +44,7 @@ spec fn Suggestion.is_sound(self, plan: Plan) -> Bool {
   pitch = @shift.moved_pitch(plan) else return false
   before = worn_squares(plan.field, plan.pitches(), plan.rates)
   after = worn_squares(plan.field, plan.pitches().with_item_at(@shift.index, pitch), plan.rates)
-  fits(plan.field, plan.pitches(), @shift.index, pitch)
+  plan.allows(@shift.index, pitch)
     and after < before
     and @saving.units == plan.rates.turf_price.units * (before - after)
 }
@@ -54,7 +53,7 @@ spec fn Suggestion.is_sound(self, plan: Plan) -> Bool {
 spec fn Shift.gain(self, plan: Plan) -> Int {
   opaque
   pitch = @moved_pitch(plan) else return 0
-  if not fits(plan.field, plan.pitches(), @index, pitch) { return 0 }
+  if not plan.allows(@index, pitch) { return 0 }
   worn_squares(plan.field, plan.pitches(), plan.rates)
     - worn_squares(plan.field, plan.pitches().with_item_at(@index, pitch), plan.rates)
 }

@@ -1,8 +1,9 @@
 import ./field { Field, Percent }
 import ./pattern { Pattern }
 import ./pitch { Direction }
-import ./samples { junior, plan_of }
+import ./samples { junior, plan_of, with_posts }
 import ./screens { after_keys }
+import ./tape { Distance, Post, Posts }
 
 fn shared_goalmouths() -> Plan {
   plan_of([junior(10, 10, "Sat 10-13"), junior(10, 10, "Sun 10-13")])
@@ -75,10 +76,10 @@ test "each digit makes the shift that's listed beside it" {
 type Spot = Int where 0 <= it < 16
 data SmallPitch { x: Spot, y: Spot, direction: Direction, pattern: Pattern, is_on_sunday: Bool }
 
-fn small_plan(pitches: [SmallPitch], damage: [(Spot, Spot, Percent)], post: (Spot, Spot)) -> Plan {
+fn small_plan(pitches: [SmallPitch], damage: [(Spot, Spot, Percent)], fence: (Spot, Spot)) -> Plan {
   var field = Field.new(26, 26)
   for (x, y, percent) in damage { field.set(x + 5, y + 5, :grass(percent)) }
-  field.set(post.0, post.1, :fence)
+  field.set(fence.0, fence.1, :fence)
 
   var plan = Plan.new(field)
   for small in pitches {
@@ -119,9 +120,17 @@ fn best_saving_by_trial(plan: Plan, index: Size) -> Money {
 test "the suggestions save as much as trying every move does" (
   pitches: [SmallPitch; 3],
   damage: [(Spot, Spot, Percent); 12],
-  post: (Spot, Spot),
+  fence: (Spot, Spot),
+  post: (Spot, Spot)?,
 ) {
-  plan = small_plan(pitches, damage, post)
+  var plan = small_plan(pitches, damage, fence)
+  if post is some((x, y)) {
+    plan = with_posts(plan, Posts {
+      ..plan.posts,
+      a: Post { x: Distance.units(150 * x), y: Distance.units(150 * y) },
+    })
+  }
+
   savings = List.filled_by(plan.pitches().size, index => best_saving_by_trial(plan, index))
   expect suggest(plan).map(suggestion => suggestion.saving)
     == savings.filter(saving => saving > 0).sorted().reversed()

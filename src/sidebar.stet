@@ -6,6 +6,8 @@ import ./booking
 import ./brush { Brush, box_between }
 import ./field { Field }
 import ./pitch { Pitch }
+import ./placement
+import ./tape { Posts }
 
 pub fn heading(title: Str) { ui.label(title, style: Style { bold: true }) }
 
@@ -28,13 +30,17 @@ pub fn show_bill(bill: Bill, before: Bill?) {
   })
 }
 
-pub fn show_pitch(pitches: [Pitch], index: Size) {
+pub fn show_pitch(pitches: [Pitch], index: Size, posts: Posts) {
   pitch = pitches[index]
   ui.column(() => {
     heading(pitch.name)
     ui.label("Pitch {index + 1} of {pitches.size}")
     ui.label("{pitch.length} x {pitch.width} m, margin {pitch.margin} m")
     ui.label("{pitch.x} m east, {pitch.y} m south")
+    for name in placement.posts_in_the_way(posts, pitch) {
+      ui.label("Post {name.title} is in the way", style: Style { color: :red })
+    }
+
     ui.label("Wear: {pitch.pattern.title}")
     ui.text(
       if pitch.bookings.is_empty() {

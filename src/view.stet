@@ -96,7 +96,7 @@ fn show_sidebar(app: App) {
   if app.mode is :drawing(brush) {
     sidebar.show_brush(brush, app.plan.field)
   } else if selected is some(index) {
-    sidebar.show_pitch(pitches, index)
+    sidebar.show_pitch(pitches, index, app.plan.posts)
   } else {
     ui.text("There are no pitches yet. Press a to add one.")
   }

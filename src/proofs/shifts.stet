@@ -41,7 +41,7 @@ spec fn lost_to(pitch: Pitch, rates: Rates, other_wear: [List<Int>]) -> Int {
 // A shift gains the squares that were lost to the pitch, less those that are lost to it afterwards.
 proof fn gain_is_local(plan: Plan, shift: Shift, moved: Pitch, other_wear: [List<Int>]) {
   require is_wear_without(other_wear, plan, shift.index)
-  require shift.moved_pitch(plan) == moved, fits(plan.field, plan.pitches(), shift.index, moved)
+  require shift.moved_pitch(plan) == moved, plan.allows(shift.index, moved)
 
   claim shift.gain(plan)
     == lost_to(plan.pitches()[shift.index], plan.rates, other_wear)
@@ -64,7 +64,7 @@ proof fn gain_is_local(plan: Plan, shift: Shift, moved: Pitch, other_wear: [List
 
 proof fn gain_in_row(plan: Plan, index: Size, moved: Pitch, other_wear: [List<Int>], y: Int) {
   require is_wear_without(other_wear, plan, index), 0 <= y < plan.field.height
-  require fits(plan.field, plan.pitches(), index, moved)
+  require plan.allows(index, moved)
 
   spec pitch = plan.pitches()[index]
   spec after = plan.pitches().with_item_at(index, moved)
@@ -130,9 +130,7 @@ pub proof fn no_nearby_place_is_cheaper(plan: Plan, best: Shift, x: Metres, y: M
   spec before = worn_squares(plan.field, plan.pitches(), plan.rates)
   spec after = worn_squares(plan.field, plan.pitches().with_item_at(best.index, moved), plan.rates)
   spec is_nearby = -5 <= x - pitch.x <= 5 and -5 <= y - pitch.y <= 5
-  claim if is_nearby and fits(plan.field, plan.pitches(), best.index, moved) {
-    before - after <= best.gain(plan)
-  }
+  claim if is_nearby and plan.allows(best.index, moved) { before - after <= best.gain(plan) }
 
   if is_nearby {
     other = Shift { index: best.index, east: x - pitch.x, south: y - pitch.y }
