@@ -1,7 +1,7 @@
 import ./field { Field, Percent }
 import ./pattern { Pattern }
 import ./pitch { Direction }
-import ./samples { junior, plan_of, with_posts }
+import ./samples { example_club, junior, plan_of, with_posts }
 import ./screens { after_keys }
 import ./tape { Distance, Post, Posts }
 
@@ -71,6 +71,23 @@ test "each digit makes the shift that's listed beside it" {
   outcome = after_keys(plan, keys)
   expect outcome.app.plan.pitches().map(pitch => (Int(pitch.x), Int(pitch.y))) == corners
   expect outcome.screen.contains(news)
+}
+
+// The line of the screen that offers this digit.
+fn offer(screen: Str, digit: Int) -> Text {
+  screen.lines().first_where(line => line.contains("│ {digit}  ")) else panic("it isn't offered")
+}
+
+test "two suggestions can be told apart, though their pitches' names start alike" {
+  var plan = example_club()
+  plan.place(0, Pitch { ..plan.pitches()[0], name: "Memorial Ground, pitch by the road" })
+  plan.place(2, Pitch { ..plan.pitches()[2], name: "Memorial Ground, pitch by the lane" })
+  screen = after_keys(plan, "s").screen
+  (digit, pitch, shift) = each(
+    (1, "Pitch 1: Memorial Ground", "5 m east, 5 m south  saves 262.50"),
+    (2, "Pitch 3: Memorial Ground", "5 m east, 5 m north  saves 212.50"),
+  )
+  expect offer(screen, digit).contains(pitch) and offer(screen, digit).contains(shift)
 }
 
 type Spot = Int where 0 <= it < 16
