@@ -1,8 +1,8 @@
 import ./field { Field, Percent }
 import ./pattern { Pattern }
-import ./pitch { Direction }
+import ./pitch { Direction, Name }
 import ./samples { example_club, junior, plan_of, with_posts }
-import ./screens { after_keys }
+import ./screens { after_keys, escape }
 import ./tape { Distance, Post, Posts }
 
 fn shared_goalmouths() -> Plan {
@@ -88,6 +88,22 @@ test "two suggestions can be told apart, though their pitches' names start alike
     (2, "Pitch 3: Memorial Ground", "5 m east, 5 m north  saves 212.50"),
   )
   expect offer(screen, digit).contains(pitch) and offer(screen, digit).contains(shift)
+}
+
+test "whatever the names, each suggestion has the number that the sidebar gives its pitch" {
+  name: Name = each("Minis", "Pitch 2", "Memorial Ground, pitch by the road", "運動場".repeat(9))
+  idle = List.filled(each(0, 9), junior(55, 10))
+  booked = ["Sat 10-13", "Sun 10-14"].map(times => Pitch { ..junior(10, 10, times), name })
+  var plan = plan_of(idle + booked)
+  plan.rates.turf_price = each(12.50, 9_999.99)
+
+  digit = each(1, 2)
+  suggestion = suggest(plan)[digit - 1]
+  number = suggestion.shift.index + 1
+  line = offer(after_keys(plan, "s").screen, digit)
+  expect line.contains("Pitch {number}: ") and line.contains(suggestion.shift.text())
+  expect line.contains("saves {bill.money_text(suggestion.saving)}")
+  expect after_keys(plan, "s{digit}{escape}").screen.contains("Pitch {number} of {idle.size + 2}")
 }
 
 type Spot = Int where 0 <= it < 16
