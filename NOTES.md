@@ -30,7 +30,7 @@
 - A new pitch or layout is offered a name that isn't in use. A name that's typed may repeat another.
 - A pitch may be carried anywhere, but only put down where it fits. A move that hasn't been put down isn't saved.
 - Turf that's drawn as worn out is on the bill even if no pitch covers it.
-- A suggestion moves one pitch by up to 5 m along each axis, and never turns it. Up to nine are listed, one for each pitch, and of two shifts that save as much the shorter, in a straight line, is offered.
+- A suggestion moves one pitch by up to 5 m along each axis, and never turns it. Up to nine are listed, one for each pitch, and of two shifts that save as much the shorter, in a straight line, is offered. Each gives its pitch's number, as the sidebar counts them, and the first 20 columns of its name.
 - Ending a season counts the layout that's showing as the one that was played. Damage is carried over in whole percents, rounded down.
 - Amounts have no currency sign. The price of a square includes laying it.
 - A corner is marked `*` if its tapes are within 15 degrees of being in line, or within 30 if one of them is under 2 m.

@@ -10,6 +10,7 @@ import ./pitch { Format }
 import ./shifts { Suggestion }
 
 const dialog_columns = 66
+const shift_columns = 78
 const label_columns = 27
 
 pub fn choose_format(edit app: App) {
@@ -24,7 +25,7 @@ pub fn choose_format(edit app: App) {
 }
 
 pub fn choose_shift(edit app: App, suggestions: [Suggestion]) {
-  ui.dialog("shifts", "Suggested shifts", width: :fixed(dialog_columns), () => {
+  ui.dialog("shifts", "Suggested shifts", width: :fixed(shift_columns), () => {
     ui.text(
       if suggestions.is_empty() {
         "No shift of up to {shifts.reach} m each way lowers the bill."
@@ -38,7 +39,7 @@ pub fn choose_shift(edit app: App, suggestions: [Suggestion]) {
       name = tui.truncate(app.plan.pitches()[suggestion.shift.index].name, 20)
       rows.push([
         "{index + 1}",
-        name,
+        "Pitch {suggestion.shift.index + 1}: {name}",
         suggestion.shift.text(),
         "saves {money_text(suggestion.saving)}",
       ])

@@ -62,8 +62,8 @@ test "each digit makes the shift that's listed beside it" {
   plan.set_field(field)
 
   screen = after_keys(plan, "s").screen
-  expect screen.contains("1  Cubs   1 m south  saves 25.00")
-  expect screen.contains("2  Minis  1 m east   saves 12.50")
+  expect screen.contains("1  Pitch 2: Cubs   1 m south  saves 25.00")
+  expect screen.contains("2  Pitch 1: Minis  1 m east   saves 12.50")
   (keys, corners, news) = each(
     ("s1", [(10, 10), (55, 11)], "Cubs has moved 1 m south, which saves 25.00."),
     ("s2", [(11, 10), (55, 10)], "Minis has moved 1 m east, which saves 12.50."),
