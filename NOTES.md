@@ -1,11 +1,7 @@
 # Notes
 
 ## Open questions
-- **May two pitches that are in use at once share a safety margin?** The spec only says that they never overlap. Here neither may stand in the other's margin, since a margin with a match on it isn't safe, but the two margins may cover the same grass.
-- **How fast does turf wear?** The spec gives no figures. The patterns of wear and the starting rates are estimates, and the club should tune the rates against a real bill.
-- **Does any pitch need to lie at an angle?** Here each runs east to west or north to south.
-- **Should a suggestion spare last summer's new turf?** Here it only lowers this season's bill, so it can add to "paid for twice", or to next season's bill. It could instead be held back if more turf would be paid for twice.
-- **Is new turf still new once wear is drawn on it?** Here it becomes ordinary grass, so it stays on the bill if it wears out, but isn't counted as paid for twice. A square could instead remember both.
+- **May a layout be copied while a post is in a pitch's way?** Here it may, since the pitch and the post were already there, and the copy is a good place to try moving the pitch clear. It could instead be refused, as putting the post on one more pitch.
 
 ## Rules that must always hold
 1. Two pitches that are booked at the same time never overlap.
@@ -21,16 +17,21 @@
 
 ## Other rules
 - Pitches, margins and the field are in whole metres, up to 1,000. Posts are placed to the centimetre, and may stand outside the field.
+- A pitch runs east to west or north to south.
+- Two pitches that are in use at once may have margins on the same grass, but neither may stand in the other's margin.
 - The edge of the field counts as a fence. A margin may touch a fence or a path, and gets no wear.
 - Times are on the 24-hour clock, and the hours from 1 to 7 are always shown with a zero. A booking lies within one day, and may start as another ends. One pitch's own bookings can't overlap.
 - A post may stand exactly on a margin's outer edge. Moving one inside a pitch or margin of any layout is refused, even from elsewhere on the same pitch. The refusal names the post and the pitch.
-- A plan that was saved with a post inside a pitch or margin opens with nothing moved, and the sidebar and the report say which post is in the way. That pitch can only be put down, edited or shifted so that it's clear of the posts. The rest works as usual, so copying its layout copies the pitch as it stands, and undo can put it back.
+- A plan that was saved with a post inside a pitch or margin opens with nothing moved, and the sidebar and the report say which post is in the way. That pitch can only be put down, edited or shifted so that it's clear of the posts. The rest works as usual, so undo can put it back.
 - All layouts share the field, its damage, the posts and the rates. A fence, a path or a smaller field is refused if it would cut into any layout.
 - A new pitch starts at the first place where it fits, row by row from the north-west, and is only turned if it has to be. That may be on a pitch that's booked at other times.
 - A new pitch or layout is offered a name that isn't in use. A name that's typed may repeat another.
 - A pitch may be carried anywhere, but only put down where it fits. A move that hasn't been put down isn't saved.
+- The patterns of wear and the starting rates are estimates. The club tunes the rates against a real bill.
+- Drawing wear on new turf says that it wasn't relaid after all, so it's no longer counted as paid for twice.
 - Turf that's drawn as worn out is on the bill even if no pitch covers it.
 - A suggestion moves one pitch by up to 5 m along each axis, and never turns it. Up to nine are listed, one for each pitch, and of two shifts that save as much the shorter, in a straight line, is offered. Each gives its pitch's number, as the sidebar counts them, and the first 20 columns of its name.
+- A suggestion looks only at this season's bill, so it can add to "paid for twice", or to next season's bill.
 - Ending a season counts the layout that's showing as the one that was played. Damage is carried over in whole percents, rounded down.
 - Amounts have no currency sign. The price of a square includes laying it.
 - A corner is marked `*` if its tapes are within 15 degrees of being in line, or within 30 if one of them is under 2 m.

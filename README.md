@@ -69,6 +69,6 @@ The proofs are about calls that finish. They don't rule out a panic, or running 
 
 ## What's only tested
 The proofs stop at the figures, so these are only tested:
-- The screen, the keys, the forms and the report, including that each figure is shown in its place and that each key acts on the right pitch.
-- When the plan is saved: straight after each change, on quitting and on a signal. Those tests include a failing disk, a crash or a power cut in the middle of a save, and two people with the same file open.
+- The screen, the keys, the forms and the report, including how a booking's hours are read, that each figure and each post that's in the way is shown in its place, and that each key acts on the right pitch.
+- When the plan is saved: straight after each change, on quitting and on a signal. Those tests include a failing disk, a crash or a power cut in the middle of a save, two people with the same file open, a closed terminal, and a start with no terminal.
 - The largest field, of 1,000 by 1,000 m. With 234 pitches on it, a key takes about a third of a second.
