@@ -57,7 +57,7 @@ The field is made of 1 m squares. The middle of a goal line lasts 120 hours of m
 
 **The file**
 - The text that's written for a plan reads back as the same plan.
-- A save writes nothing if the plan differs from the one that was last read or saved only in which layout is showing.
+- A save writes nothing if the plan differs from the one that was last read or saved only in which layout is showing, unless a write has failed since.
 - Opening fails if the file can't be read as a plan. A save only asks to replace what this run has read or tried to write, a failed write is never taken for a save, and no other code but the rescue of unsaved work touches a file. That a save goes through, and what the disk does with it, are only tested.
 - A rescue writes the whole plan, and only by a call that refuses a name that's taken. The plan is printed just if the rescue fails. Which name it takes, and that every way of ending leads to it, are only tested.
 

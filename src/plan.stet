@@ -106,10 +106,9 @@ pub fn Plan.restore(
 
 // Whether they're the same, apart from which layout is showing.
 pub fn Plan.has_same_work(self, other: Plan) -> Bool {
-  claim if result {
-    (@season, @field, @layouts) == (other.season, other.field, other.layouts)
-      and (@rates, @posts) == (other.rates, other.posts)
-  }
+  claim result
+    == ((@season, @field, @layouts, @rates, @posts)
+      == (other.season, other.field, other.layouts, other.rates, other.posts))
 
   Plan { ..self, current: 0 } == Plan { ..other, current: 0 }
 }
