@@ -1,7 +1,7 @@
 # Notes
 
 ## Open questions
-- **May a layout be copied while a post is in a pitch's way?** Here it may, since the pitch and the post were already there, and the copy is a good place to try moving the pitch clear. It could instead be refused, as putting the post on one more pitch.
+- **What should the outlook do with a pitch that was saved with a post in its way?** It couldn't be put down there by hand, but it's there already. Here it stays put in both courses, unless a shift both clears the post and lowers the bill, as in `s`. The outlook could instead refuse such a layout.
 
 ## Rules that must always hold
 1. Two pitches that are booked at the same time never overlap.
@@ -14,6 +14,10 @@
 8. Rescuing unsaved work never overwrites a file.
 9. No change puts a post inside a pitch or its margin.
 10. A plan that an earlier version could open still opens, with the same bills and tapes.
+11. If the seasons are played as either course of the outlook says, each bill is exactly what the outlook gave.
+12. Every shift along the shifting course is one that could be put down by hand, in that order.
+13. Neither a suggestion nor the outlook ever moves a fixed pitch.
+14. The program touches only the plan's file and its rescue files.
 
 ## Other rules
 - Pitches, margins and the field are in whole metres, up to 1,000. Posts are placed to the centimetre, and may stand outside the field.
@@ -22,7 +26,8 @@
 - The edge of the field counts as a fence. A margin may touch a fence or a path, and gets no wear.
 - Times are on the 24-hour clock, and the hours from 1 to 7 are always shown with a zero. A booking lies within one day, and may start as another ends. One pitch's own bookings can't overlap.
 - A post may stand exactly on a margin's outer edge. Moving one inside a pitch or margin of any layout is refused, even from elsewhere on the same pitch. The refusal names the post and the pitch.
-- A plan that was saved with a post inside a pitch or margin opens with nothing moved, and the sidebar and the report say which post is in the way. That pitch can only be put down, edited or shifted so that it's clear of the posts. The rest works as usual, so undo can put it back.
+- A plan that was saved with a post inside a pitch or margin opens with nothing moved, and the sidebar and the report say which post is in the way. That pitch can only be put down, edited or shifted so that it's clear of the posts. The rest works as usual, so it can be fixed or freed, and undo can put it back.
+- A layout may be copied while a post is in the way.
 - All layouts share the field, its damage, the posts and the rates. A fence, a path or a smaller field is refused if it would cut into any layout.
 - A new pitch starts at the first place where it fits, row by row from the north-west, and is only turned if it has to be. That may be on a pitch that's booked at other times.
 - A new pitch or layout is offered a name that isn't in use. A name that's typed may repeat another.
@@ -30,15 +35,21 @@
 - The patterns of wear and the starting rates are estimates. The club tunes the rates against a real bill.
 - Drawing wear on new turf says that it wasn't relaid after all, so it's no longer counted as paid for twice.
 - Turf that's drawn as worn out is on the bill even if no pitch covers it.
-- A suggestion moves one pitch by up to 5 m along each axis, and never turns it. Up to nine are listed, one for each pitch, and of two shifts that save as much the shorter, in a straight line, is offered. Each gives its pitch's number, as the sidebar counts them, and the first 20 columns of its name.
+- A suggestion moves one pitch by up to 5 m along each axis, and never turns it. Up to nine are listed, one for each pitch, and of two shifts that save as much the shorter, in a straight line, is offered. If they're as short, the one furthest north wins, and then the one furthest west. Each gives its pitch's number, as the sidebar counts them, and the first 20 columns of its name.
 - A suggestion looks only at this season's bill, so it can add to "paid for twice", or to next season's bill.
+- A pitch is fixed in one layout, and stays so when that's copied, the pitch is edited or moved by hand, or the season ends. It takes none of the nine suggestions, but its wear counts and other pitches keep clear of it. A new pitch is free.
+- The outlook covers 1 to 10 seasons, starting with this one, at today's price, rates and bookings. A plan from an earlier version has five, and nothing fixed.
+- In the outlook's shifting course, before each season, each pitch in turn, by its number, makes the shift that `s` would then choose for it, even if there are more than nine.
+- Each course marks its dearest season, the earliest on a tie. `--outlook` marks the lowest total in each column as cheapest, all of them on a tie.
+- Enter on the outlook makes this season's shifts as one step to undo. It closes the page even if there are none.
+- Given `--print` and `--outlook`, in either order, the report comes first.
 - Ending a season counts the layout that's showing as the one that was played. Damage is carried over in whole percents, rounded down.
 - Amounts have no currency sign. The price of a square includes laying it.
 - A corner is marked `*` if its tapes are within 15 degrees of being in line, or within 30 if one of them is under 2 m.
 - A pitch's lines and name never hide worn-out turf on the map. The name moves down, or is left out.
 - A letter that's pressed with Alt, or within 50 ms of Esc, is never a command.
 - Undo goes back to the start of this run. Switching layouts isn't a step to undo.
-- A plan that's only looked at isn't written again, even on quitting. Switching layouts is only looking: the layout that's showing is saved along with the next change.
+- A plan that's only looked at isn't written again, even on quitting. Opening the outlook or switching layouts is only looking: the layout that's showing is saved along with the next change.
 - A missing file is only created once the screen has opened.
 - If the file was changed by someone else, it isn't overwritten. A save that fails is tried again twice a second, and the screen says "Not saved" until one goes through. Quitting with changes that can't be saved exits with 1.
 - After a signal, the program has two minutes to finish the keys that it has read. Then it's stopped, with no last save.
