@@ -74,7 +74,6 @@ type Search { plan: read Plan, index: Size, footprint: [List<Int>], other_wear: 
   claim @index < @plan.pitches().size
     and wear.is_footprint(@footprint, @plan.pitches()[@index], @plan.rates)
 
-// Of two shifts that save as much, the shorter wins.
 fn Search.best_shift(self) -> Proposal? {
   claim if result is some(best) {
     best.shift.index == @index and best.is_right(@plan) and best.shift.is_best(@plan)
@@ -112,9 +111,10 @@ fn Search.best_shift(self) -> Proposal? {
     }
   }
 
-  proposals.min_by(
-    proposal => (-proposal.squares_saved, proposal.shift.east.pow(2) + proposal.shift.south.pow(2))
-  )
+  proposals.min_by(proposal => {
+    (east, south) = (proposal.shift.east, proposal.shift.south)
+    (-proposal.squares_saved, east.pow(2) + south.pow(2), south, east)
+  })
 }
 
 // Counts the squares that would last the season if it weren't for this pitch.

@@ -58,14 +58,23 @@ spec fn Shift.gain(self, plan: Plan) -> Int {
     - worn_squares(plan.field, plan.pitches().with_item_at(@index, pitch), plan.rates)
 }
 
-// No other shift of the same pitch saves more, or saves as much and is shorter.
+// No other shift of the same pitch saves more, or saves as much and wins the tie.
 spec fn Shift.is_best(self, plan: Plan) -> Bool {
   every other: Shift {
     if other.index == @index {
       other.gain(plan) < @gain(plan)
-        or (other.gain(plan) == @gain(plan) and @squared_length() <= other.squared_length())
+        or (other.gain(plan) == @gain(plan) and not other.wins_tie_with(self))
     }
   }
+}
+
+// The shorter wins, then the one furthest north, and then the one furthest west.
+spec fn Shift.wins_tie_with(self, other: Shift) -> Bool {
+  if @squared_length() != other.squared_length() {
+    return @squared_length() < other.squared_length()
+  }
+
+  if @south != other.south { @south < other.south } else { @east < other.east }
 }
 
 spec fn Shift.squared_length(self) -> Int { @east * @east + @south * @south }

@@ -54,6 +54,24 @@ test "of the shifts that save as much, the shortest is offered" {
   expect suggest(plan) == [Suggestion { shift: Shift { index: 0, east, south }, saving }]
 }
 
+test "of the shifts that save as much and are as short, north wins, and then west" {
+  // The pitch is one square, so a step in any direction takes it off the nearly bare one.
+  var plan = plan_of([Pitch { ..junior(10, 10, "Sat 10-12"), length: 1, width: 1, margin: 0 }])
+  var field = plan.field
+  (fences, east, south): (List<(Int, Int)>, Offset, Offset) = each(
+    ([], 0, -1),
+    ([(10, 9)], -1, 0),
+    ([(10, 9), (9, 10)], 1, 0),
+    ([(10, 9), (9, 10), (11, 10)], 0, 1),
+    ([(10, 9), (9, 10), (11, 10), (10, 11)], -1, -1),
+    ([(10, 9), (9, 10), (11, 10), (10, 11), (9, 9)], 1, -1),
+  )
+  field.set(10, 10, :grass(99))
+  for (x, y) in fences { field.set(x, y, :fence) }
+  plan.set_field(field)
+  expect suggest(plan) == [Suggestion { shift: Shift { index: 0, east, south }, saving: 12.50 }]
+}
+
 test "each digit makes the shift that's listed beside it" {
   var plan =
     plan_of([junior(10, 10, "Sat 10-12"), Pitch { ..junior(55, 10, "Sat 10-12"), name: "Cubs" }])
