@@ -103,6 +103,20 @@ pub fn App.remove_pitch(edit self) {
   @commit(changed)
 }
 
+pub fn App.fix_or_free_pitch(edit self) {
+  pitch = @selected_pitch() else return
+  var changed = @plan
+  changed.set_fixed(@selected, not pitch.is_fixed)
+  @notice = :news(
+    if pitch.is_fixed {
+      "{pitch.name} is free to be shifted."
+    } else {
+      "{pitch.name} is fixed, and will only be moved by hand."
+    }
+  )
+  @commit(changed)
+}
+
 fn App.pick_up(edit self) {
   if @mode is :browsing and @selected_pitch() is some(pitch) {
     @mode = :moving(HeldPitch { index: @selected, pitch })

@@ -34,6 +34,10 @@ pub fn choose_shift(edit app: App, suggestions: [Suggestion]) {
       }
     )
 
+    if suggestions.is_empty() and app.plan.pitches().any(pitch => pitch.is_fixed) {
+      ui.text("Fixed pitches weren't tried.")
+    }
+
     var rows = List<List<Text>>()
     for index, suggestion in suggestions {
       name = tui.truncate(app.plan.pitches()[suggestion.shift.index].name, 20)

@@ -48,6 +48,7 @@ pub data Pitch {
   direction: Direction = :east_west,
   pattern: Pattern = :matches,
   bookings: List<Booking> = [],
+  is_fixed: Bool = false,  // so it's only ever moved by hand
 }
 
 pub fn Pitch.new(name: Name, format: Format) -> Pitch {

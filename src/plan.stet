@@ -46,11 +46,16 @@ spec fn has_no_new_hazard(
     every pitch in layout.pitches {
       every name: PostName {
         if is_a_hazard(posts.at(name), pitch) {
-          posts.at(name) == old_posts.at(name) and any was in old_layouts { was.pitches.has(pitch) }
+          posts.at(name) == old_posts.at(name)
+            and any was in old_layouts { was.has_fixed_or_free(pitch) }
         }
       }
     }
   }
+}
+
+spec fn Layout.has_fixed_or_free(self, pitch: Pitch) -> Bool {
+  any ours in @pitches { Pitch { ..ours, is_fixed: pitch.is_fixed } == pitch }
 }
 
 spec fn are_safe(field: Field, layouts: [Layout]) -> Bool {
@@ -171,6 +176,16 @@ pub fn Plan.place(edit self, index: Size, pitch: Pitch) {
   }
 
   @layouts[@current].pitches = with_pitch(@pitches(), index, pitch)
+}
+
+// This moves nothing, so it's allowed even if a post is in the pitch's way.
+pub fn Plan.set_fixed(edit self, index: Size, is_fixed: Bool) {
+  require index < @pitches().size
+
+  spec before = (old self).pitches()
+  claim @pitches() == before.with_item_at(index, Pitch { ..before[index], is_fixed })
+
+  @layouts[@current].pitches[index].is_fixed = is_fixed
 }
 
 pub fn Plan.remove_pitch(edit self, index: Size) {

@@ -69,6 +69,8 @@ test "everything else still works in a plan that was saved with a post on a pitc
   expect after_keys(plan, "n").app.plan.layouts.size == 2
   expect after_keys(plan, "\tj\r").app.plan.pitches()[1].y == 11
   expect after_keys(plan, "xu").app.plan == plan
+  expect after_keys(plan, "f").app.plan.pitches()[0].is_fixed
+  expect after_keys(plan, "ff").app.plan == plan
 }
 
 test "a post can't be moved onto a layout that isn't showing, or along a pitch that it's on" {

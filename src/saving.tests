@@ -195,6 +195,7 @@ test "every kind of change is saved before a hand can press the next key" with s
     "l\r",
     "t\r",
     "x",
+    "f",
     "a5\r\r",
     "e!\r",
     "n",

@@ -22,6 +22,7 @@ pub data Suggestion { shift: Shift, saving: Money }
 
 fn Shift.moved_pitch(self, plan: Plan) -> Pitch? {
   pitch = try plan.pitches().get(@index)
+  if pitch.is_fixed { return none }
   (x, y) = (pitch.x + @east, pitch.y + @south)
   if plan.field.bounds().has(x, y) { Pitch { ..pitch, x, y } } else { none }
 }
@@ -84,6 +85,7 @@ spec fn Shift.squared_length(self) -> Int { @east * @east + @south * @south }
 pub fn suggest(plan: Plan) -> List<Suggestion> {
   claim every suggestion in result { suggestion.is_sound(plan) }
   claim every suggestion in result { suggestion.shift.is_best(plan) }
+  claim every suggestion in result { not plan.pitches()[suggestion.shift.index].is_fixed }
   claim result.size <= 9
   claim every j in 0..result.size {
     every i in 0..j {

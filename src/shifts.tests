@@ -125,7 +125,15 @@ test "whatever the names, each suggestion has the number that the sidebar gives 
 }
 
 type Spot = Int where 0 <= it < 16
-data SmallPitch { x: Spot, y: Spot, direction: Direction, pattern: Pattern, is_on_sunday: Bool }
+
+data SmallPitch {
+  x: Spot,
+  y: Spot,
+  direction: Direction,
+  pattern: Pattern,
+  is_on_sunday: Bool,
+  is_fixed: Bool,
+}
 
 fn small_plan(pitches: [SmallPitch], damage: [(Spot, Spot, Percent)], fence: (Spot, Spot)) -> Plan {
   var field = Field.new(26, 26)
@@ -145,6 +153,7 @@ fn small_plan(pitches: [SmallPitch], damage: [(Spot, Spot, Percent)], fence: (Sp
       margin: 1,
       direction: small.direction,
       pattern: small.pattern,
+      is_fixed: small.is_fixed,
     }
 
     if plan.conflict(plan.pitches().size, pitch) is none { plan.place(plan.pitches().size, pitch) }
@@ -156,6 +165,7 @@ fn small_plan(pitches: [SmallPitch], damage: [(Spot, Spot, Percent)], fence: (Sp
 // Makes every move of one pitch, and prices the whole field each time.
 fn best_saving_by_trial(plan: Plan, index: Size) -> Money {
   pitch = plan.pitches()[index]
+  if pitch.is_fixed { return 0 }
   var cheapest = plan.bill().cost
   for y in max(pitch.y - 5, 0)..=pitch.y + 5 {
     for x in max(pitch.x - 5, 0)..=pitch.x + 5 {

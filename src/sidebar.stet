@@ -34,7 +34,7 @@ pub fn show_pitch(pitches: [Pitch], index: Size, posts: Posts) {
   pitch = pitches[index]
   ui.column(() => {
     heading(pitch.name)
-    ui.label("Pitch {index + 1} of {pitches.size}")
+    ui.label("Pitch {index + 1} of {pitches.size}{if pitch.is_fixed { ", fixed" } else { "" }}")
     ui.label("{pitch.length} x {pitch.width} m, margin {pitch.margin} m")
     ui.label("{pitch.x} m east, {pitch.y} m south")
     for name in placement.posts_in_the_way(posts, pitch) {

@@ -121,9 +121,10 @@ spec fn is_listed(shift: Shift, proposals: [Proposal], plan: Plan) -> Bool {
 }
 
 // The shifts that are compared cover every place within 5 m where the user could put the pitch
-// down.
+// down, unless it's fixed.
 pub proof fn no_nearby_place_is_cheaper(plan: Plan, best: Shift, x: Metres, y: Metres) {
   require best.index < plan.pitches().size, best.is_best(plan)
+  require not plan.pitches()[best.index].is_fixed
 
   spec pitch = plan.pitches()[best.index]
   spec moved = Pitch { ..pitch, x, y }
