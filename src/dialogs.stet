@@ -100,6 +100,7 @@ pub fn settings_form(edit app: App) {
       input("Weeks in a season", edit form.season_weeks, edit is_submitted)
       input("A goalmouth lasts (hours)", edit form.turf_life, edit is_submitted)
       input("Summer regrowth (%)", edit form.regrowth, edit is_submitted)
+      input("Seasons in the outlook", edit form.outlook_seasons, edit is_submitted)
       if is_submitted { app.submit_settings() }
     }
 

@@ -36,6 +36,7 @@ test "a file that was edited to break a rule is refused" {
     (`"count":6000`, `"count":6001`, "size of its field"),
     (`"current":0`, `"current":1`, "layout is missing"),
     ("Minis", `\u001b[2J`, "name"),
+    (`"outlook_seasons":5`, `"outlook_seasons":11`, "1 to 10"),
     ("margin", "margn", "isn't known"),
   )
   expect saved.contains(original)
@@ -54,4 +55,8 @@ test "the example club still opens, and has the bills that README.md gives" {
   expect decode(encode(plan)) == plan
   expect after_keys(plan, "Ey").app.plan.bill().cost == 16_012.50
   expect after_keys(plan, "Eyns111").app.plan.bill().cost == 11_712.50
+}
+
+test "an older plan opens with an outlook of five seasons" {
+  expect example_club().rates.outlook_seasons == 5
 }

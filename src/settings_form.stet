@@ -1,7 +1,7 @@
 // The club's settings, while they're being typed.
 import ./entry { Invalid }
 import ./plan { Plan }
-import ./rates { Price, Rates, max_hours, max_weeks }
+import ./rates { Price, Rates, max_hours, max_seasons, max_weeks }
 import ./tape { Coordinate, Distance, Post, Posts }
 
 pub data SettingsForm {
@@ -13,6 +13,7 @@ pub data SettingsForm {
   season_weeks: Text,
   turf_life: Text,
   regrowth: Text,
+  outlook_seasons: Text,
 }
 
 pub fn SettingsForm.new(plan: Plan) -> SettingsForm {
@@ -25,6 +26,7 @@ pub fn SettingsForm.new(plan: Plan) -> SettingsForm {
     season_weeks: "{plan.rates.season_weeks}",
     turf_life: "{plan.rates.turf_life}",
     regrowth: "{plan.rates.regrowth}",
+    outlook_seasons: "{plan.rates.outlook_seasons}",
   }
 }
 
@@ -45,6 +47,7 @@ pub fn SettingsForm.applied_to(self, take plan: Plan) -> Plan {
     season_weeks: entry.whole_number(@season_weeks, "number of weeks", 1, max_weeks),
     turf_life: entry.whole_number(@turf_life, "life of turf", 1, max_hours),
     regrowth: entry.whole_number(@regrowth, "regrowth", 0, 100),
+    outlook_seasons: entry.whole_number(@outlook_seasons, "number of seasons", 1, max_seasons),
   }
 
   plan

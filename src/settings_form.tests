@@ -2,11 +2,18 @@ import ./samples { junior, plan_of }
 import ./screens { after_keys, clear }
 
 test "each setting goes to its place in the plan" {
-  typed = ["120", "50", "-1.5, 0", "80,62.25", "9.9", "26", "90", "25"]
+  typed = ["120", "50", "-1.5, 0", "80,62.25", "9.9", "26", "90", "25", "10"]
   plan = after_keys(plan_of([]), "c{clear}{typed.join("\t{clear}")}\r").app.plan
   expect plan.field.width == 120 and plan.field.height == 50
   expect plan.posts == Posts { a: Post { x: -1.5, y: 0 }, b: Post { x: 80, y: 62.25 } }
-  expect plan.rates == Rates { turf_price: 9.90, season_weeks: 26, turf_life: 90, regrowth: 25 }
+  expect plan.rates == Rates {
+    turf_price: 9.90,
+    season_weeks: 26,
+    turf_life: 90,
+    regrowth: 25,
+    outlook_seasons: 10,
+  }
+
   expect SettingsForm.new(plan).applied_to(plan) == plan
 }
 
@@ -29,6 +36,9 @@ test "a setting that's refused changes nothing" {
     (5, "53", "from 1 to 52"),
     (6, "0", "from 1 to 10000"),
     (7, "101", "from 0 to 100"),
+    (8, "0", "seasons has to be a whole number from 1 to 10."),
+    (8, "11", "seasons has to be a whole number from 1 to 10."),
+    (8, "2.5", "seasons has to be a whole number from 1 to 10."),
   )
   plan = plan_of([junior(3, 3)])
   outcome = after_keys(plan, "c{"\t".repeat(position)}{clear}{typed}\r")
