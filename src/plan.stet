@@ -118,6 +118,18 @@ pub fn Plan.has_same_work(self, other: Plan) -> Bool {
   Plan { ..self, current: 0 } == Plan { ..other, current: 0 }
 }
 
+// Whether it's `other`, but with these pitches in the layout that's showing.
+pub spec fn Plan.is_rearranged(self, other: Plan, pitches: [Pitch]) -> Bool {
+  (@season, @field, @current, @rates, @posts)
+      == (other.season, other.field, other.current, other.rates, other.posts)
+    and @layouts.size == other.layouts.size
+    and @pitches() == pitches
+    and every index, layout in @layouts {
+      layout.name == other.layouts[index].name
+        and (index == @current or layout == other.layouts[index])
+    }
+}
+
 pub fn Plan.layout(self) -> read Layout { @layouts[@current] }
 
 pub fn Plan.pitches(self) -> [Pitch] { @layouts[@current].pitches }
@@ -168,7 +180,10 @@ pub fn Plan.place(edit self, index: Size, pitch: Pitch) {
   require index <= @pitches().size, booking.are_separate(pitch.bookings)
 
   claim succeeds == (old self).allows(index, pitch)
-  claim if succeeds { @pitches() == placed((old self).pitches(), index, pitch) }
+  claim if succeeds {
+    @is_rearranged(old self, placed((old self).pitches(), index, pitch))
+  }
+
   claim if fails { self == old self }
 
   if @conflict(index, pitch) is some(conflict) {

@@ -1,5 +1,5 @@
 // Finds small moves of one pitch that make the current layout cheaper.
-part shift_search, proofs/shifts
+part shift_search, shift_turns, proofs/shifts
 
 import ./bill { exact_cost, worn_squares }
 import ./geometry { Metres }
@@ -125,10 +125,14 @@ pub fn apply(edit plan: Plan, suggestion: Suggestion) {
       and cost_of(plan) == cost_of(old plan) - suggestion.saving.units
   }
 
-  pitch = suggestion.shift.moved_pitch(plan) else panic("the suggestion was made for this plan")
+  make(edit plan, suggestion.shift)
+}
+
+fn make(edit plan: Plan, shift: Shift) {
+  pitch = shift.moved_pitch(plan) else panic("the shift was found for this plan")
 
   // allow(slow-guard): it only compares one pitch's bookings.
-  plan.place(suggestion.shift.index, pitch)
+  plan.place(shift.index, pitch)
 }
 
 // The search only looks at the squares under one pitch. What the user is told comes from the same

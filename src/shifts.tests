@@ -162,6 +162,14 @@ fn small_plan(pitches: [SmallPitch], damage: [(Spot, Spot, Percent)], fence: (Sp
   plan
 }
 
+fn with_post(plan: Plan, post: (Spot, Spot)?) -> Plan {
+  (x, y) = post else return plan
+  with_posts(plan, Posts {
+    ..plan.posts,
+    a: Post { x: Distance.units(150 * x), y: Distance.units(150 * y) },
+  })
+}
+
 // Makes every move of one pitch, and prices the whole field each time.
 fn best_saving_by_trial(plan: Plan, index: Size) -> Money {
   pitch = plan.pitches()[index]
@@ -184,15 +192,59 @@ test "the suggestions save as much as trying every move does" (
   fence: (Spot, Spot),
   post: (Spot, Spot)?,
 ) {
-  var plan = small_plan(pitches, damage, fence)
-  if post is some((x, y)) {
-    plan = with_posts(plan, Posts {
-      ..plan.posts,
-      a: Post { x: Distance.units(150 * x), y: Distance.units(150 * y) },
-    })
-  }
-
+  plan = with_post(small_plan(pitches, damage, fence), post)
   savings = List.filled_by(plan.pitches().size, index => best_saving_by_trial(plan, index))
   expect suggest(plan).map(suggestion => suggestion.saving)
     == savings.filter(saving => saving > 0).sorted().reversed()
+}
+
+// Tries every move of each pitch in turn, and prices the whole field each time.
+fn shift_each_by_trial(edit plan: Plan) -> List<Shift> {
+  var made = List<Shift>()
+  for index, pitch in copy plan.pitches() {
+    if pitch.is_fixed { continue }
+    var best = (plan.bill().cost, 0, 0, 0)
+    for y in max(pitch.y - 5, 0)..=pitch.y + 5 {
+      for x in max(pitch.x - 5, 0)..=pitch.x + 5 {
+        var trial = copy plan
+        trial.place(index, Pitch { ..pitch, x, y }) catch _ { continue }
+        (east, south) = (x - pitch.x, y - pitch.y)
+        rank = (trial.bill().cost, east * east + south * south, south, east)
+        if rank < best { best = rank }
+      }
+    }
+
+    (_, squared_length, south, east) = best
+    if squared_length == 0 { continue }
+    plan.place(index, Pitch { ..pitch, x: pitch.x + east, y: pitch.y + south })
+    made.push(Shift { index, east, south })
+  }
+
+  made
+}
+
+test "each pitch in turn makes the shift that trying every move finds" (
+  pitches: [SmallPitch; 4],
+  damage: [(Spot, Spot, Percent); 12],
+  fence: (Spot, Spot),
+  post: (Spot, Spot)?,
+) {
+  var plan = with_post(small_plan(pitches, damage, fence), post)
+  plan.end_season()
+  var expected = copy plan
+  expect shift_each(edit plan).shifts() == shift_each_by_trial(edit expected) and plan == expected
+}
+
+test "every pitch has its turn, even with more than nine" {
+  var plan = Plan.new(Field.new(600, 50))
+  for index in 0..12 { plan.place(index, junior(10 + 49 * index, 10, "Sat 10-16")) }
+  plan.end_season()
+  expect shift_each(edit plan).shifts().map(shift => Int(shift.index))
+    == List.filled_by(12, index => index)
+}
+
+test "a pitch's turn starts from where the earlier ones have gone" {
+  var plan = shared_goalmouths()
+  expect suggest(plan).size == 2
+  expect shift_each(edit plan).shifts() == [suggest(shared_goalmouths())[0].shift]
 }
