@@ -1,0 +1,94 @@
+import ./samples { example_club, junior, plan_of, with_posts }
+import ./screens { after_keys, clear }
+import ./tape { Post, Posts }
+
+fn club_after(keys: Str) -> Plan { after_keys(example_club(), keys).app.plan }
+
+fn costs(years: [Year]) -> List<Money> { years.map(year => year.bill.cost) }
+
+fn areas(years: [Year]) -> List<(Int, Int)> {
+  years.map(year => (year.bill.squares, year.bill.repeat_squares))
+}
+
+fn moves(year: Year) -> List<(Int, Int, Int)> {
+  year.shifts().map(shift => (Int(shift.index), Int(shift.east), Int(shift.south)))
+}
+
+test "the example club's bills, if it stays put" {
+  years = play(example_club(), :staying_put)
+  expect costs(years) == [5_737.50, 16_012.50, 14_050.00, 18_725.00, 6_812.50]
+  expect areas(years) == [(459, 0), (1281, 459), (1124, 459), (1498, 459), (545, 459)]
+  expect total(years) == 61_337.50 and years[dearest(years)].season == 4
+  expect years.all(year => year.shifts().is_empty())
+}
+
+test "the example club's bills, if it shifts" {
+  years = play(example_club(), :shifting)
+  expect costs(years) == [5_012.50, 9_262.50, 8_687.50, 9_162.50, 9_687.50]
+  expect areas(years) == [(401, 0), (741, 186), (695, 238), (733, 272), (775, 212)]
+  expect total(years) == 41_812.50 and years[dearest(years)].season == 5
+  expect moves(years[0]) == [(0, 5, 5), (2, -3, -5)]
+  expect moves(years[1]) == [(0, 0, 5), (1, 0, -5), (2, 0, -5)]
+}
+
+test "it covers as many seasons as the club has set" {
+  (course, cost): (Course, Money) = each((:staying_put, 151_837.50), (:shifting, 102_612.50))
+  years = play(club_after("c{"\t".repeat(8)}{clear}10\r"), course)
+  expect years.size == 10 and total(years) == cost and years[dearest(years)].season == 6
+}
+
+test "it starts with this season, and shifting may cost more" {
+  plan = club_after("EyEyEyc{"\t".repeat(8)}{clear}2\r")
+  expect play(plan, each(Course.all)).map(year => Int(year.season)) == [4, 5]
+  expect costs(play(plan, :staying_put)) == [18_725.00, 6_812.50]
+  expect costs(play(plan, :shifting)) == [14_350.00, 12_662.50]
+}
+
+test "a fixed pitch is never shifted" {
+  years = play(club_after("f"), :shifting)
+  expect costs(years) == [5_525.00, 13_375.00, 13_800.00, 15_137.50, 10_637.50]
+  expect years.all(year => year.shifts().all(shift => shift.index != 0))
+}
+
+test "the shifts keep clear of the posts" {
+  years = play(club_after("c\t\t{clear}110, 40\r"), :shifting)
+  expect moves(years[0]) == [(0, 1, 4), (2, 5, -5)] and years[0].bill.cost == 5_137.50
+  expect total(years) == 43_762.50
+}
+
+test "of seasons that cost the same, the earliest is the dearest" {
+  expect dearest(play(plan_of([]), each(Course.all))) == 0
+
+  // With full regrowth, the same squares wear out each season.
+  var plan = plan_of([junior(10, 10, "Sat 10-16")])
+  plan.rates.regrowth = 100
+  years = play(plan, :staying_put)
+  expect costs(years) == List.filled(5, Money.units(55_000)) and dearest(years) == 0
+}
+
+fn arrows(metres: Int, forward: Str, back: Str) -> Text {
+  (if metres > 0 { forward } else { back }).repeat(metres.abs())
+}
+
+test "if a course is played by hand, each shift is put down and each bill is as it said" {
+  club = example_club()
+  var plan = each(
+    club,
+    club_after("\t\tf"),
+    club_after("nx"),
+    with_posts(club, Posts { ..club.posts, a: Post { x: 100, y: 40 } }),
+    with_posts(club, Posts { ..club.posts, a: Post { x: 4, y: 40 } }),
+  )
+  for year in play(plan, each(Course.all)) {
+    for shift in year.shifts() {
+      expect not plan.pitches()[shift.index].is_fixed
+      keys = arrows(shift.east, "l", "h") + arrows(shift.south, "j", "k")
+      app = after_keys(plan, "{"\t".repeat(shift.index)}{keys}\r").app
+      expect app.mode is :browsing
+      plan = app.plan
+    }
+
+    expect plan.season == year.season and plan.bill() == year.bill
+    plan = after_keys(plan, "Ey").app.plan
+  }
+}
