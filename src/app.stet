@@ -4,6 +4,7 @@ import ./bill { money_text }
 import ./brush { Brush, Paint }
 import ./entry
 import ./geometry { Point }
+import ./outlook_page
 import ./pitch { Format, Pitch, unused_name }
 import ./pitch_form { PitchForm }
 import ./placement
@@ -21,6 +22,7 @@ pub type Mode =
   | renaming_layout(Text)
   | drawing(Brush)
   | reading(Frozen<List<Text>>)
+  | reading_outlook(Frozen<List<Text>>)
   | choosing_shift(List<Suggestion>)
   | ending_season
 
@@ -248,6 +250,8 @@ pub fn App.end_season(edit self) {
   @notice = :news("Season {@plan.season} has begun. Press s to look for shifts.")
 }
 
-pub fn App.read(edit self, page: Str) {
-  @mode = :reading(Frozen.of(page.lines().map(line => "{line}")))
-}
+pub fn App.read(edit self, page: Str) { @mode = :reading(lines_of(page)) }
+
+pub fn App.read_outlook(edit self) { @mode = :reading_outlook(lines_of(outlook_page.text(@plan))) }
+
+fn lines_of(page: Str) -> Frozen<List<Text>> { Frozen.of(page.lines().map(line => "{line}")) }

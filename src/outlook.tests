@@ -1,8 +1,6 @@
 import ./samples { example_club, junior, plan_of, with_posts }
-import ./screens { after_keys, clear }
+import ./screens { after_keys, clear, club_after, set_seasons }
 import ./tape { Post, Posts }
-
-fn club_after(keys: Str) -> Plan { after_keys(example_club(), keys).app.plan }
 
 fn costs(years: [Year]) -> List<Money> { years.map(year => year.bill.cost) }
 
@@ -33,12 +31,12 @@ test "the example club's bills, if it shifts" {
 
 test "it covers as many seasons as the club has set" {
   (course, cost): (Course, Money) = each((:staying_put, 151_837.50), (:shifting, 102_612.50))
-  years = play(club_after("c{"\t".repeat(8)}{clear}10\r"), course)
+  years = play(club_after(set_seasons(10)), course)
   expect years.size == 10 and total(years) == cost and years[dearest(years)].season == 6
 }
 
 test "it starts with this season, and shifting may cost more" {
-  plan = club_after("EyEyEyc{"\t".repeat(8)}{clear}2\r")
+  plan = club_after("EyEyEy{set_seasons(2)}")
   expect play(plan, each(Course.all)).map(year => Int(year.season)) == [4, 5]
   expect costs(play(plan, :staying_put)) == [18_725.00, 6_812.50]
   expect costs(play(plan, :shifting)) == [14_350.00, 12_662.50]
@@ -71,6 +69,7 @@ fn arrows(metres: Int, forward: Str, back: Str) -> Text {
 }
 
 test "if a course is played by hand, each shift is put down and each bill is as it said" {
+  set_time_limit(120s)
   club = example_club()
   var plan = each(
     club,

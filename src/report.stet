@@ -30,7 +30,7 @@ pub fn text(plan: Plan) -> Text {
   sections.join("\n")
 }
 
-fn heading(title: Str, rule: Str) -> Text { "{title}\n{rule.repeat(title.char_count())}\n" }
+pub fn heading(title: Str, rule: Str) -> Text { "{title}\n{rule.repeat(title.char_count())}\n" }
 
 fn costs(plan: Plan) -> Text {
   bills = plan.layouts.map(layout => plan.bill_for(layout.pitches))

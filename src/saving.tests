@@ -237,7 +237,7 @@ fn three_layouts() -> Plan { after_keys(plan_with_pitch_at(10), "nl\rnl\r").app.
 
 test "no way of looking writes the file, or has anything to save at the end" with scenarios {
   run_as_written()
-  keys = each("]", "[", "]]", "]\tz", "]pq", "]s", "]e\r", "]c\r", "]r\r", "]l", "]u")
+  keys = each("]", "[", "]]", "]\tz", "]pq", "]o", "]s", "]e\r", "]c\r", "]r\r", "]l", "]u")
   (is_shared, is_quit) = (each(false, true), each(false, true))
   scenarios.run(main.main, autostart: false, () => {
     var contents = "  {plan_json.encode(three_layouts())}\n"

@@ -2,6 +2,7 @@
 import extra/term_ui as ui
 import ./app { App }
 import ./plan { Plan }
+import ./samples { example_club }
 import ./view
 
 pub const up = "\x1b[A"
@@ -22,3 +23,8 @@ pub fn after_keys(plan: Plan, keys: Str) -> Outcome {
   frame = session.render((edit provider) => with ui.View = edit provider { view.show(edit app) })
   Outcome { app, screen: frame.text() }
 }
+
+pub fn club_after(keys: Str) -> Plan { after_keys(example_club(), keys).app.plan }
+
+// The keys that set how many seasons the outlook covers.
+pub fn set_seasons(count: Int) -> Text { "c{"\t".repeat(8)}{clear}{count}\r" }

@@ -21,7 +21,7 @@ pub fn show(edit app: App, save_failure: Text? = none) {
   })
 
   title_bar(app.plan)
-  if app.mode is :reading(lines) {
+  if app.mode is :reading(lines) | :reading_outlook(lines) {
     ui.scroll_list("page", lines.value.size, index => ui.text(lines.value[index]))
   } else {
     map_and_sidebar(app)
@@ -35,7 +35,7 @@ pub fn show(edit app: App, save_failure: Text? = none) {
     :browsing => browsing_keys(edit app)
     :moving(_) => moving_keys(edit app)
     :drawing(_) => drawing_keys(edit app)
-    :reading(_) => reading_keys(edit app)
+    :reading(_) | :reading_outlook(_) => reading_keys(edit app)
     :choosing_format => dialogs.choose_format(edit app)
     :choosing_shift(suggestions) => dialogs.choose_shift(edit app, suggestions)
     :editing_pitch(_) => dialogs.pitch_form(edit app)
@@ -44,7 +44,7 @@ pub fn show(edit app: App, save_failure: Text? = none) {
     :ending_season => dialogs.confirm_end_of_season(edit app)
   }
 
-  if app.mode is not :reading(_) and ui.is_pressed(:char('z'), help: "zoom") {
+  if app.mode is not :reading(_) | :reading_outlook(_) and ui.is_pressed(:char('z'), help: "zoom") {
     app.zoom = app.zoom.next
   }
 }
@@ -117,6 +117,7 @@ fn browsing_keys(edit app: App) {
   if ui.is_pressed(:char('d'), help: "draw") { app.start_drawing() }
   if ui.is_pressed(:char('s'), help: "suggest") { app.suggest_shifts() }
   if ui.is_pressed(:char('p'), help: "report") { app.read(report.text(app.plan)) }
+  if ui.is_pressed(:char('o'), help: "outlook") { app.read_outlook() }
   if ui.is_pressed(:char('?'), help: "help") { app.read(help) }
   if ui.is_pressed(:tab, help: "next") { app.select_next(1) }
   if ui.is_pressed(:tab, mods: :shift) { app.select_next(-1) }

@@ -1,5 +1,6 @@
 import ./bill { money_text }
 import ./geometry { Point }
+import ./outlook
 import ./pitch { Name, Pitch }
 import ./plan_json
 import ./samples { junior, plan_of }
@@ -160,6 +161,8 @@ test "at 80 by 24 no figure is cut off, whatever the names and the price" {
     ("s", money_text(shifts.suggest(plan)[0].saving)),
     ("p", money_text(cost)),
     ("p", "cheapest"),
+    ("o", money_text(outlook.total(outlook.play(plan, :shifting)))),
+    ("o", "dearest"),
     ("p{end}", "91.30"),  // the diagonal
   )
   expect after_keys(plan, keys).screen.contains(figure)

@@ -1,0 +1,81 @@
+// The outlook, as the finance committee reads it.
+import unicode
+import ./bill { money_text }
+import ./outlook { Course, Year, total }
+import ./pitch { Pitch }
+import ./plan { Plan }
+import ./report { heading }
+
+data Outlook { staying_put: List<Year>, shifting: List<Year> }
+
+fn Outlook.new(plan: Plan) -> Outlook {
+  Outlook { staying_put: outlook.play(plan, :staying_put), shifting: outlook.play(plan, :shifting) }
+}
+
+// The page for the layout that's showing.
+pub fn text(plan: Plan) -> Text { Outlook(plan).page(plan) }
+
+fn Outlook.page(self, plan: Plan) -> Text {
+  sections: List<Text> = [
+    @summary(plan),
+    assumptions(plan),
+    bills(:staying_put, @staying_put),
+    bills(:shifting, @shifting),
+  ]
+  (sections + @shifting.map(year => shift_list(year, plan.pitches()))).join("\n")
+}
+
+fn Outlook.summary(self, plan: Plan) -> Text {
+  (staying_put, shifting) = (total(@staying_put), total(@shifting))
+  rows: List<List<Text>> = [
+    ["  {Course.staying_put.title}", money_text(staying_put)],
+    ["  {Course.shifting.title}", money_text(shifting)],
+  ]
+  verdict: Text = if shifting < staying_put {
+    "Shifting saves {money_text(staying_put - shifting)}."
+  } else if shifting > staying_put {
+    "Shifting costs {money_text(shifting - staying_put)} more."
+  } else {
+    "They cost the same."
+  }
+
+  "Turf costs for {seasons(plan)}:\n{unicode.format_table(rows, [:left, :right])}{verdict}\n"
+}
+
+fn seasons(plan: Plan) -> Text {
+  last = plan.season + (plan.rates.outlook_seasons - 1)
+  if last == plan.season { "season {last}" } else { "seasons {plan.season} to {last}" }
+}
+
+fn assumptions(plan: Plan) -> Text {
+  var lines = "This assumes today's price, rates and bookings.\n"
+  for index, pitch in plan.pitches() {
+    if pitch.is_fixed { lines.add("Pitch {index + 1}: {pitch.name} is fixed.\n") }
+  }
+
+  lines
+}
+
+fn bills(course: Course, years: [Year]) -> Text {
+  dearest = outlook.dearest(years)
+  var rows: List<List<Text>> = [["Season", "To replace", "Paid twice", "Cost"]]
+  for index, year in years {
+    rows.push([
+      "{year.season}",
+      "{year.bill.squares.with_commas()} m²",
+      "{year.bill.repeat_squares.with_commas()} m²",
+      money_text(year.bill.cost),
+      if index == dearest { "dearest" } else { "" },
+    ])
+  }
+
+  rows.push(["Total", "", "", money_text(total(years))])
+  heading(course.title, "-") + unicode.format_table(rows, [:left, :right, :right, :right])
+}
+
+fn shift_list(year: Year, pitches: [Pitch]) -> Text {
+  lines = year.shifts()
+    .map(shift => "  Pitch {shift.index + 1}: {pitches[shift.index].name}, {shift.text()}\n")
+  if lines.is_empty() { return "No shifts for season {year.season}.\n" }
+  "Shifts for season {year.season}:\n{lines.join("")}"
+}

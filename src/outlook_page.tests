@@ -1,0 +1,91 @@
+import ./app { App }
+import ./samples { example_club, junior, plan_of }
+import ./screens { after_keys, club_after, down, end, escape, set_seasons }
+
+test "the page gives both totals, then each course's bills, and then the shifts" {
+  expect text(example_club()).starts_with("""
+    Turf costs for seasons 1 to 5:
+      Staying put  61,337.50
+      Shifting     41,812.50
+    Shifting saves 19,525.00.
+
+    This assumes today's price, rates and bookings.
+
+    Staying put
+    -----------
+    Season  To replace  Paid twice       Cost
+    1           459 m²        0 m²   5,737.50
+    2         1,281 m²      459 m²  16,012.50
+    3         1,124 m²      459 m²  14,050.00
+    4         1,498 m²      459 m²  18,725.00  dearest
+    5           545 m²      459 m²   6,812.50
+    Total                           61,337.50
+
+    Shifting
+    --------
+    Season  To replace  Paid twice       Cost
+    1           401 m²        0 m²   5,012.50
+    2           741 m²      186 m²   9,262.50
+    3           695 m²      238 m²   8,687.50
+    4           733 m²      272 m²   9,162.50
+    5           775 m²      212 m²   9,687.50  dearest
+    Total                           41,812.50
+
+    Shifts for season 1:
+      Pitch 1: First XI, 5 m east, 5 m south
+      Pitch 3: Under 10s, 3 m west, 5 m north
+
+    Shifts for season 2:
+      Pitch 1: First XI, 5 m south
+      Pitch 2: Under 12s, 5 m north
+      Pitch 3: Under 10s, 5 m north
+
+    Shifts for season 3:
+    """)
+}
+
+test "it says how much shifting saves, how much more it costs, or that they cost the same" {
+  (keys, span, verdict): (Text, Str, Str) = each(
+    (set_seasons(1), "season 1:", "Shifting saves 725.00."),
+    ("f", "seasons 1 to 5:", "Shifting saves 2,862.50."),
+    ("EyEyEy{set_seasons(2)}", "seasons 4 to 5:", "Shifting costs 1,475.00 more."),
+    ("f\tf\tf\tf", "seasons 1 to 5:", "61,337.50\nThey cost the same."),
+  )
+  plan = club_after(keys)
+  expect text(plan).contains(span) and text(plan).contains(verdict)
+  expect after_keys(plan, "o").screen.contains(verdict.lines().last() else "?")
+}
+
+test "it names the pitches that are fixed, and the seasons that have no shifts" {
+  page = text(plan_of([junior(10, 10), Pitch { ..junior(50, 10), name: "Cubs", is_fixed: true }]))
+  expect page.lines().filter(line => line.contains("fixed")) == ["Pitch 2: Cubs is fixed."]
+  expect page.ends_with("No shifts for season 5.\n")
+}
+
+test "o shows the page for the layout that's showing, and is only looking" {
+  plan = club_after("nx")
+  expect not after_keys(plan, "o").screen.contains("61,337.50")
+  expect after_keys(plan, "[o").screen.contains("Staying put  61,337.50")
+  expect after_keys(plan, "ozfxu{each(escape, "q")}").app == App { plan }
+}
+
+test "every line of ten seasons can be reached at 80 by 24" {
+  plan = club_after(set_seasons(10))
+  lines = text(plan).lines().map(line => "{line}")
+  screens = List.filled_by(lines.size / 20 + 1, page => {
+    after_keys(plan, "o{down.repeat(20 * page)}").screen
+  })
+
+  for line in lines { expect screens.any(screen => screen.contains(line)) }
+}
+
+test "it opens at the top, wherever the last page was left" {
+  screen = after_keys(example_club(), "{each("o", "p")}{end}{escape}o").screen
+  expect screen.contains("Shifting saves")
+}
+
+test "the help lists o, and the bottom line still has room for the other keys" {
+  expect after_keys(plan_of([]), "?").screen.contains("o    show the seasons' outlook")
+  screen = after_keys(plan_of([]), "").screen
+  expect screen.contains("o outlook") and screen.contains("q quit") and screen.contains("z zoom")
+}
