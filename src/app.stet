@@ -242,6 +242,22 @@ pub fn App.accept(edit self, suggestion: Suggestion) {
   )
 }
 
+// Makes the shifts that the outlook gives for this season.
+pub fn App.follow_outlook(edit self) {
+  var changed = @plan
+  count = shifts.shift_each(edit changed).shifts().size
+  @mode = :browsing
+  @notice = :news(
+    if count == 0 {
+      "There are no shifts to make this season."
+    } else {
+      saving = money_text(@plan.bill().cost - changed.bill().cost)
+      "Made {count.with_noun("shift", "shifts")}, saving {saving} this season. Press u to undo."
+    }
+  )
+  @commit(changed)
+}
+
 pub fn App.end_season(edit self) {
   var changed = @plan
   changed.end_season()

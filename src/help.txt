@@ -9,7 +9,8 @@ Pitches                                   Layouts
   Enter   put it down                       d    draw fences, paths and damage
   x       remove it                         c    set the field, posts and rates
   s       suggest shifts that save turf     p    show costs and measurements
-  f       fix it in place, or free it       o    show the seasons' outlook
+  f       fix it in place, or free it       o    show the seasons' outlook,
+                                                 where Enter makes the shifts
                                             E    end the season
 Other keys
   z  zoom     u  undo     q  quit

@@ -89,3 +89,38 @@ test "the help lists o, and the bottom line still has room for the other keys" {
   screen = after_keys(plan_of([]), "").screen
   expect screen.contains("o outlook") and screen.contains("q quit") and screen.contains("z zoom")
 }
+
+test "Enter makes this season's shifts, as one step to undo" {
+  outcome = after_keys(example_club(), "o\r")
+  expect outcome.app.mode is :browsing and outcome.screen.contains("Turf bill 5,012.50")
+  expect outcome.screen.contains("Made 2 shifts, saving 725.00 this season.")
+  expect outcome.app.plan.pitches().map(pitch => (pitch.x, pitch.y))
+    == [(11, 11), (126, 10), (3, 14), (24, 83)]
+  expect club_after("o\ru") == example_club()
+}
+
+test "Enter leaves the other layouts alone, and does nothing on other pages" {
+  plan = club_after("no\r")
+  expect plan.layouts[0] == example_club().layouts[0] and plan.bill().cost == 5_012.50
+  expect club_after("{each("p", "?")}\r") == example_club()
+}
+
+test "following the outlook each season gives the bills that it said" {
+  var plan = example_club()
+  for year in outlook.play(example_club(), :shifting) {
+    plan = after_keys(plan, "o\r").app.plan
+    expect plan.bill() == year.bill
+    plan = after_keys(plan, "Ey").app.plan
+  }
+}
+
+test "opened again, it starts from where the pitches now stand" {
+  expect after_keys(example_club(), "o\ro").screen.contains("Staying put  56,550.00")
+}
+
+test "if there are no shifts, Enter says so, and isn't a step to undo" {
+  outcome = after_keys(example_club(), "f\tf\tf\tfo\r")
+  expect outcome.screen.contains("There are no shifts")
+    and outcome.app.plan == club_after("f\tf\tf\tf")
+  expect club_after("f\tf\tf\tfo\ru") == club_after("f\tf\tf")
+}

@@ -8,7 +8,7 @@ import ./plan { Plan }
 import ./plan_json
 import ./rates { Money }
 import ./samples { example_club, junior, plan_of }
-import ./screens { after_keys, escape }
+import ./screens { after_keys, escape, set_seasons }
 
 fn plan_with_pitch_at(x: u8) -> Plan { plan_of([junior(x, 10, "Sat 10-16")]) }
 
@@ -206,6 +206,7 @@ test "every kind of change is saved before a hand can press the next key" with s
     "c0\r",
     "Ey",
     "Eys1",
+    "Eyo\r",
     "xnu",
   )
   scenarios.run(main.main, autostart: false, () => {
@@ -214,6 +215,23 @@ test "every kind of change is saved before a hand can press the next key" with s
     type_and_wait(planner, keys, 100ms)
     expect plan_on_disk() == after_keys(plan_with_pitch_at(10), keys).app.plan
     expect plan_on_disk() != plan_with_pitch_at(10)
+  })
+}
+
+test "the outlook saves nothing, and its setting and fixed pitches are kept" with scenarios {
+  run_as_written()
+  scenarios.run(main.main, autostart: false, () => {
+    original = "  {plan_json.encode(example_club())}\n"
+    write_file("club.json", original)
+    looker = start_planner()
+    for keys in ["o", escape, "q"] { type_and_wait(looker, keys) }
+    expect looker.exit_code() == 0 and read_file("club.json") == original
+
+    type_and_wait(start_planner(), "f{set_seasons(1)}q")
+    planner = start_planner()
+    type_and_wait(planner, "o")
+    expect screen_of(planner).contains("Turf costs for season 1:")
+    expect screen_of(planner).contains("Pitch 1: First XI is fixed.")
   })
 }
 
@@ -237,7 +255,7 @@ fn three_layouts() -> Plan { after_keys(plan_with_pitch_at(10), "nl\rnl\r").app.
 
 test "no way of looking writes the file, or has anything to save at the end" with scenarios {
   run_as_written()
-  keys = each("]", "[", "]]", "]\tz", "]pq", "]o", "]s", "]e\r", "]c\r", "]r\r", "]l", "]u")
+  keys = each("]", "[", "]]", "]\tz", "]pq", "]o", "]o\r", "]s", "]e\r", "]c\r", "]r\r", "]l", "]u")
   (is_shared, is_quit) = (each(false, true), each(false, true))
   scenarios.run(main.main, autostart: false, () => {
     var contents = "  {plan_json.encode(three_layouts())}\n"

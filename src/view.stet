@@ -35,7 +35,8 @@ pub fn show(edit app: App, save_failure: Text? = none) {
     :browsing => browsing_keys(edit app)
     :moving(_) => moving_keys(edit app)
     :drawing(_) => drawing_keys(edit app)
-    :reading(_) | :reading_outlook(_) => reading_keys(edit app)
+    :reading(_) => reading_keys(edit app)
+    :reading_outlook(_) => outlook_keys(edit app)
     :choosing_format => dialogs.choose_format(edit app)
     :choosing_shift(suggestions) => dialogs.choose_shift(edit app, suggestions)
     :editing_pitch(_) => dialogs.pitch_form(edit app)
@@ -167,4 +168,9 @@ fn drawing_keys(edit app: App) {
 
 fn reading_keys(edit app: App) {
   if ui.is_pressed(:escape, help: "back") or ui.is_pressed(:char('q')) { app.mode = :browsing }
+}
+
+fn outlook_keys(edit app: App) {
+  if ui.is_pressed(:enter, help: "make this season's shifts") { app.follow_outlook() }
+  reading_keys(edit app)
 }
