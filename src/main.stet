@@ -1,4 +1,4 @@
-// pitch-planner FILE [--print]
+// pitch-planner FILE [--print] [--outlook]
 //
 // Plans where a club's pitches go, on a screen that fills the terminal. The plan is saved in FILE
 // as it changes.
@@ -10,6 +10,7 @@ import terminal
 import extra/term_ui as ui
 import ./app { App }
 import ./field { Field }
+import ./outlook_page
 import ./plan { Plan }
 import ./plan_file { PlanFile }
 import ./plan_json
@@ -20,7 +21,8 @@ import ./view
 // FILE, which is created if it's missing.
 data Options {
   file: cli.File,
-  print: Bool,  // print each layout's cost and tape measurements, and exit
+  print: Bool,    // print each layout's cost and tape measurements, and exit
+  outlook: Bool,  // print each layout's costs over the coming seasons, and exit
 }
 
 Options is cli.Cli { file as "FILE" }
@@ -91,11 +93,14 @@ fn keep_unsaved(plan: Plan, path: Path, cause: io.Error) -> u8 {
   io.report(1, "pitch-planner: not saved: {cause}. The plan is in {rescued}")
 }
 
-fn print_report(file: PlanFile, path: Path) -> u8 {
+fn print_pages(file: PlanFile, path: Path, options: Options) -> u8 {
   claim never uses files
 
   plan = file.plan else return io.report(1, "pitch-planner: {io.error(path, :missing)}")
-  Console.print(report.text(plan).trim_end())
+  var pages = List<Text>()
+  if options.print { pages.push(report.text(plan)) }
+  if options.outlook { pages.push(outlook_page.for_all_layouts(plan)) }
+  Console.print(pages.join("\n").trim_end())
   0
 }
 
@@ -112,5 +117,9 @@ pub fn main() -> u8 {
     }
   }
 
-  if options.print { print_report(file, path) } else { edit_plan(file, path) }
+  if options.print or options.outlook {
+    print_pages(file, path, options)
+  } else {
+    edit_plan(file, path)
+  }
 }

@@ -83,6 +83,35 @@ test "--print needs a plan, but no terminal" {
   expect main() == 0 and Stdout.out == report.text(plan)
 }
 
+test "--outlook needs no terminal, writes nothing, and comes after the report" {
+  run_as_written()
+  Terminal.attached = false
+  plan = plan_of([junior(3, 3, "Sat 10-16")])
+  contents = "  {plan_json.encode(plan)}".into_bytes()
+  Fs.files["club.json"] = contents
+  both = "{report.text(plan)}\n{outlook_page.for_all_layouts(plan)}"
+  (first, second, printed) = each(
+    ("--outlook", "--", outlook_page.for_all_layouts(plan)),
+    ("--print", "--outlook", both),
+    ("--outlook", "--print", both),
+  )
+  Env.arguments = [first, second, "club.json"]
+  expect main() == 0 and Stdout.out == printed
+  expect Fs.files.size == 1 and Fs.files["club.json"] == contents
+}
+
+test "--outlook fails as --print does, and creates nothing" {
+  run_as_written()
+  is_missing = each(true, false)
+  if not is_missing { Fs.files["club.json"] = copy "minutes of the meeting".bytes }
+  Env.arguments = ["club.json", "--print"]
+  expect main() == 1
+  Env.arguments = ["club.json", "--outlook"]
+  expect main() == 1 and Stdout.out.is_empty()
+  expect Log.lines.size == 2 and Log.lines[0] == Log.lines[1]
+  expect Fs.files.size == if is_missing { 0 } else { 1 }
+}
+
 test "Alt-B moves back a word in a form, and doesn't throw the form away" {
   run_as_written()
   Stdin.after(1s, "a5\x1bb\x1bbTop \r\r")

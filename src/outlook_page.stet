@@ -15,6 +15,36 @@ fn Outlook.new(plan: Plan) -> Outlook {
 // The page for the layout that's showing.
 pub fn text(plan: Plan) -> Text { Outlook(plan).page(plan) }
 
+// Compares every layout's totals, and then gives each one's page.
+pub fn for_all_layouts(plan: Plan) -> Text {
+  var shown = copy plan, outlooks = List<Outlook>(), pages = List<Text>()
+  for index, layout in plan.layouts {
+    shown.switch_layout(index - shown.current)
+    outlooks.push(Outlook(shown))
+    pages.push("{heading(layout.name, "=")}\n{outlooks[index].page(shown)}")
+  }
+
+  title = heading("Outlook for {seasons(plan)}", "=")
+  "{title}\n{comparison(plan, outlooks)}\n{pages.join("\n")}"
+}
+
+fn comparison(plan: Plan, outlooks: [Outlook]) -> Text {
+  staying_put = outlooks.map(one => total(one.staying_put))
+  shifting = outlooks.map(one => total(one.shifting))
+  var rows: List<List<Text>> = [["Layout", Course.staying_put.title, "", Course.shifting.title]]
+  for index, layout in plan.layouts {
+    rows.push([
+      layout.name,
+      money_text(staying_put[index]),
+      if staying_put[index] == staying_put.min() { "cheapest" } else { "" },
+      money_text(shifting[index]),
+      if shifting[index] == shifting.min() { "cheapest" } else { "" },
+    ])
+  }
+
+  unicode.format_table(rows, [:left, :right, :left, :right])
+}
+
 fn Outlook.page(self, plan: Plan) -> Text {
   sections: List<Text> = [
     @summary(plan),

@@ -124,3 +124,32 @@ test "if there are no shifts, Enter says so, and isn't a step to undo" {
     and outcome.app.plan == club_after("f\tf\tf\tf")
   expect club_after("f\tf\tf\tfo\ru") == club_after("f\tf\tf")
 }
+
+test "the print compares the layouts, whichever is showing, and then gives each one's page" {
+  (usual, shifted) = (club_after("no\r["), club_after("no\r"))
+  expect for_all_layouts(each(usual, shifted)) == """
+    Outlook for seasons 1 to 5
+    ==========================
+
+    Layout    Staying put             Shifting
+    As usual    61,337.50            41,812.50
+    Layout 2    56,550.00  cheapest  38,850.00  cheapest
+
+    As usual
+    ========
+
+    {text(usual)}
+    Layout 2
+    ========
+
+    {text(shifted)}
+    """
+}
+
+test "each column has its own cheapest, and a tie marks them all" {
+  expect for_all_layouts(club_after("no\rf\tf\tf\tf[n")).contains("""
+    As usual    61,337.50            41,812.50  cheapest
+    Layout 2    56,550.00  cheapest  56,550.00
+    Layout 3    61,337.50            41,812.50  cheapest
+    """)
+}
