@@ -84,10 +84,11 @@ test "it opens at the top, wherever the last page was left" {
   expect screen.contains("Shifting saves")
 }
 
-test "the help lists o, and the bottom line still has room for the other keys" {
+test "the help lists o, and the keys at the bottom still take one row" {
   expect after_keys(plan_of([]), "?").screen.contains("o    show the seasons' outlook")
-  screen = after_keys(plan_of([]), "").screen
-  expect screen.contains("o outlook") and screen.contains("q quit") and screen.contains("z zoom")
+  expect after_keys(plan_of([]), "").screen.lines().last() is some(row)
+    and row.contains("a add")
+    and row.contains("z zoom")
 }
 
 test "Enter makes this season's shifts, as one step to undo" {

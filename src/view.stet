@@ -118,7 +118,7 @@ fn browsing_keys(edit app: App) {
   if ui.is_pressed(:char('d'), help: "draw") { app.start_drawing() }
   if ui.is_pressed(:char('s'), help: "suggest") { app.suggest_shifts() }
   if ui.is_pressed(:char('p'), help: "report") { app.read(report.text(app.plan)) }
-  if ui.is_pressed(:char('o'), help: "outlook") { app.read_outlook() }
+  if ui.is_pressed(:char('o')) { app.read_outlook() }
   if ui.is_pressed(:char('?'), help: "help") { app.read(help) }
   if ui.is_pressed(:tab, help: "next") { app.select_next(1) }
   if ui.is_pressed(:tab, mods: :shift) { app.select_next(-1) }
