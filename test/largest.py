@@ -27,7 +27,7 @@ def write_plan():
     ]
     plan = {
         "season": 1,
-        "rates": {},
+        "rates": {"outlook_seasons": 10},
         "posts": {"a": {"x": -2000, "y": -2000}, "b": {"x": 2000, "y": -2000}},
         "current": 0,
         "layouts": [{"name": "Packed", "pitches": pitches}],
@@ -46,6 +46,12 @@ def report(name="club.json"):
 def bill():
     row = next(line for line in report().splitlines() if line.endswith("cheapest"))
     return float(row.split()[-2].replace(",", ""))
+
+
+def shifting_bills():
+    page = subprocess.check_output([PROGRAM, "club.json", "--outlook"], encoding="utf-8")
+    rows = page.split("Shifting\n--------\n")[1].split("Total")[0].splitlines()[1:]
+    return [float(row.split()[5].replace(",", "")) for row in rows]
 
 
 def read_until(keyboard, text):
@@ -98,6 +104,10 @@ write_plan()
 before = bill()
 type_keys(b"s1" + ESC + b"q")
 assert 0 < bill() < before
+
+bills = shifting_bills()
+type_keys(b"o\rq")
+assert len(bills) == 10 and bill() == bills[0]
 
 stop_while_busy_with_unsaved_work()
 
