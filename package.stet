@@ -3,5 +3,6 @@ stet 55 sha384:26ddffcae810c9e652173bd82c143449b901fbec22662ef3d37be99e9c436ea6b
 // All that this program may access. If its code needs more, stet check says what to add.
 limits src/main.stet
   // Unsaved work goes beside $1, which may be in any folder, and a limit can't name such a file.
-  // The claims in src/main.stet and src/plan_file.stet say how files may be written.
+  // So the claims at the top of src/main.stet hold the program to $1 and its rescue files.
   may edit anything
+  only src/plan_file may use files

@@ -3,6 +3,7 @@
 // Plans where a club's pitches go, on a screen that fills the terminal. The plan is saved in FILE
 // as it changes.
 import cli
+import file_changes
 import io
 import screen_io { ScreenIo }
 import system
@@ -29,6 +30,33 @@ Options is cli.Cli { file as "FILE" }
 
 claim never uses files except [PlanFile.open, PlanFile.save, plan_file.rescue]
 
+// The whole program touches only FILE and its rescue files. The first claim leaves it three calls
+// that reach a file, and the others say which paths they're given.
+claim never uses files except [
+  file_changes.snapshot,
+  file_changes.Snapshot.replace_if_unchanged,
+  io.save_new,
+]
+
+claim before file_changes.snapshot(path, _) {
+  any cli.read<Options>(_, _, _, _, _) returned options { path.bytes == options.file.path().bytes }
+}
+
+claim before file_changes.Snapshot.replace_if_unchanged(_, path, _, _) {
+  any cli.read<Options>(_, _, _, _, _) returned options { path.bytes == options.file.path().bytes }
+}
+
+claim before io.save_new(path, _, _) {
+  any cli.read<Options>(_, _, _, _, _) returned options {
+    any number: Int {
+      number >= 1 and path.bytes == rescue_file(options.file.path(), number).bytes
+    }
+  }
+}
+
+// Only the claim uses this, so that a slip in the rescue can't change what's claimed.
+fn rescue_file(path: Path, number: Int) -> Path { "{path}.unsaved-{number}" }
+
 // How long the screen has to close after a signal such as SIGTERM. After that, unsaved work is
 // lost, and on the largest field each key that was typed ahead may take over a second.
 const time_to_stop = 2m
@@ -48,6 +76,11 @@ fn State.keep_saved(edit self, path: Path) {
 
 // Takes over the terminal, runs the view until it ends, and then puts the terminal back.
 fn run_on_screen(edit state: State, path: Path) -> ui.Ending {
+  claim before file_changes.snapshot(used, _) { used.bytes == path.bytes }
+  claim before file_changes.Snapshot.replace_if_unchanged(_, used, _, _) {
+    used.bytes == path.bytes
+  }
+
   (ending, received) = terminal.full_screen(time_to_stop, screen => with ScreenIo = screen.io() {
     state.has_started = true
     options = ui.Options { uses_mouse: false }
@@ -63,6 +96,11 @@ fn run_on_screen(edit state: State, path: Path) -> ui.Ending {
 }
 
 fn edit_plan(take file: PlanFile, path: Path) -> u8 {
+  claim before file_changes.snapshot(used, _) { used.bytes == path.bytes }
+  claim before file_changes.Snapshot.replace_if_unchanged(_, used, _, _) {
+    used.bytes == path.bytes
+  }
+
   app = App { plan: file.plan else Plan.new(Field.new(180, 120)) }
   var state = State { app, file }
   exit_code: u8 = {

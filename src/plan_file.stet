@@ -45,8 +45,9 @@ pub fn PlanFile.save(edit self, path: Path, plan: Plan) {
   claim never uses files except [file_changes.snapshot, file_changes.Snapshot.replace_if_unchanged]
 
   // It writes the whole plan, and only over what this run has read or written.
-  claim before file_changes.Snapshot.replace_if_unchanged(replaced, _, bytes) {
-    plan_json.spells(bytes, plan)
+  claim before file_changes.Snapshot.replace_if_unchanged(replaced, written, bytes) {
+    written.bytes == path.bytes
+      and plan_json.spells(bytes, plan)
       and (replaced.bytes == old @contents or replaced.bytes == old @last_attempt)
   }
 

@@ -53,6 +53,10 @@ def lose_the_terminal(folder, under_a_shell):
     assert len(json.loads(rescued.read_text())["layouts"]) == 2
     assert plan.read_text() == "someone else's" and not (folder / "nowhere").exists()
 
+    # Nothing else is left, beside the plan or in the working folder.
+    expected = ["club.json"] + [f"club.json.unsaved-{number}" for number in (1, 2, 3)]
+    assert sorted(os.listdir(folder)) == expected and not os.listdir("elsewhere")
+
 
 signal.alarm(120)
 os.mkdir("elsewhere")
