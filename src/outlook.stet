@@ -3,6 +3,7 @@ import ./bill { Bill }
 import ./plan { Plan, Season }
 import ./rates { Money }
 import ./shifts { Round, Shift }
+import ./summer
 
 pub table Course | title: Str {
   staying_put    | "Staying put"
@@ -64,6 +65,11 @@ fn play_season(edit plan: Plan, course: Course) -> Year {
 }
 
 fn next_season(take plan: Plan) -> Plan {
+  spec ended = old plan
+  claim summer.is_repair_of(result.field, ended.field, ended.pitches(), ended.rates)
+  claim (result.season, result.layouts, result.current, result.rates, result.posts)
+    == (ended.season + 1, ended.layouts, ended.current, ended.rates, ended.posts)
+
   plan.end_season()
   plan
 }
