@@ -1,22 +1,24 @@
 # Club Ground Pitch Planner
 
-A full-screen terminal program that fits full-size and junior soccer pitches onto one field. It adds each pitch's wear to last season's damage, prices the turf that will need replacing, suggests small shifts that cost less, and prints tape measurements from two fixed posts.
+A full-screen terminal program that fits full-size and junior soccer pitches onto one field. It adds each pitch's wear to last season's damage, prices the turf that will need replacing, suggests small shifts that cost less, gives an outlook over the coming seasons, and prints tape measurements from two fixed posts.
 
     stet build
     tmp/main club.json            # plan on the screen; the file is created, and saved as you go
     tmp/main club.json --print    # each layout's cost and tape measurements
+    tmp/main club.json --outlook  # each layout's costs over the coming seasons
 
 It's laid out for a terminal of 80 by 24 or more. Press `?` for all the keys.
 
 If it ends with changes that it can't save, whether by quitting, a signal or a closed terminal, it writes the whole plan to `club.json.unsaved-1`, or the lowest number that's free, and gives that name on standard error. The new file opens like any plan. If that can't be written either, the plan is printed.
 
 ## A year with it
-1. `c` sets the size of the field, the two posts, the price of turf and how fast it wears.
+1. `c` sets the size of the field, the two posts, the price of turf, how fast it wears and how many seasons the outlook covers.
 2. `d` draws fences, paths and last season's damage.
 3. `a` adds a pitch, with its bookings, pattern of wear and safety margin. The arrows move it, `t` turns it and Enter puts it down.
-4. `n` copies the layout, so that you can try another, and `s` suggests shifts.
-5. `p` compares the layouts' costs, and gives the measurements for marking out.
-6. `E` ends the season. Worn-out turf is replaced, and the other wear becomes next season's damage.
+4. `n` copies the layout, so that you can try another, and `s` suggests shifts. `f` fixes a pitch that can't move every year, or frees it.
+5. `o` gives the outlook, and Enter there makes this season's shifts.
+6. `p` compares the layouts' costs, and gives the measurements for marking out.
+7. `E` ends the season. Worn-out turf is replaced, and the other wear becomes next season's damage.
 
 Bookings are on the 24-hour clock, as in `Tue 18-19:30, Sat 14-16`. One that starts from 1 to 7 is refused unless it has a zero, so write `Sat 14-16` for the afternoon, or `Sat 02-04` for the night. Other hours aren't questioned: `8-10` always means the morning.
 
@@ -26,6 +28,15 @@ To try it on a club with four pitches:
     tmp/main tmp/club.json
 
 Press `E` and `y` to play a season, and the next bill is 16,012.50. Press `n`, `s` and then `1` three times, and it falls to 11,712.50. Esc and `p` compare the two.
+
+## The outlook
+It plays the layout that's showing for five seasons, or any number from 1 to 10, at today's price, rates and bookings. It compares two courses:
+- **Staying put:** no pitch moves.
+- **Shifting:** before each season, each pitch that isn't fixed makes the shift that `s` would then choose for it, in the order of their numbers.
+
+On the example club, they cost 61,337.50 and 41,812.50. Shifting looks only one season ahead at a time, so it may cost more overall.
+
+The example's page opens at once. On the largest field, of 1,000 by 1,000 m with 234 pitches, it takes about 3 seconds for five seasons and 6 for ten, and the screen waits meanwhile. `--outlook` takes that long for each layout.
 
 ## How the bill is estimated
 The field is made of 1 m squares. The middle of a goal line lasts 120 hours of matches, unless you set another figure, and a pitch's pattern says how much more slowly each square wears. The busiest square is half a metre from there, so on a pitch of a usual size it's 99% worn after those hours. A square is replaced if last season's damage and this season's wear come to 100%. "Paid for twice" counts the squares to replace that were new last summer.
@@ -44,8 +55,16 @@ The field is made of 1 m squares. The middle of a goal line lasts 120 hours of m
 
 **Shifts**
 - Each suggested shift is allowed, and making it lowers the bill by just the saving that was quoted.
-- No allowed move of that pitch by up to 5 m each way saves more, or saves as much and is shorter.
-- The list has at most one shift for each pitch, with the largest saving first. A pitch that could save anything is only left out for nine that save at least as much.
+- No allowed move of that pitch by up to 5 m each way saves more, or saves as much and is shorter. Of those that are as short, it's the furthest north, and then the furthest west.
+- No shift is suggested for a fixed pitch.
+- The list has at most one shift for each pitch, with the largest saving first. A free pitch that could save anything is only left out for nine that save at least as much.
+
+**The outlook**
+- Each course has the club's number of seasons, starting from the plan as it stands. Each season's bill is the right one for where the pitches then are, and the next season starts from what ending that one leaves.
+- Staying put moves nothing. In shifting, every pitch has its turn, by its number. It makes its best shift, by the rules above, or none if no shift lowers the bill, and nothing else changes.
+- Each of those shifts could be put down by hand when its turn comes. A pitch that was saved with a post in its way may stay there.
+- A fixed pitch is just as it was in every season.
+- A course's total is the sum of its bills, and the dearest season is the earliest that costs the most.
 
 **Changing the plan**
 - Ending a season wears the field by the layout that's showing. Just the squares on its bill become new turf. Other grass keeps its wear, less the club's regrowth and rounded down, so none starts the next season worn out. Fences, paths, layouts, posts and rates stay as they were.
@@ -56,10 +75,11 @@ The field is made of 1 m squares. The middle of a goal line lasts 120 hours of m
 - The two exact lengths and the side fit only one place. That the rounded ones meet within 5 cm of it, unless the corner is marked `*`, is only tested, and so is that mark.
 
 **The file**
+- The program reads and writes only the file that it was given, and only creates others under that name followed by `.unsaved-` and a number. `--print` and `--outlook` use no file once the plan is read. Stet's library writes each file by way of a hidden one beside it, `.NAME.….saving~`, which a crash may leave behind, and it follows a plan's name that's a link. This is a proof about the code, and isn't enforced as it runs: the limit in package.stet says `anything`, because a limit can't name a file beside an argument.
 - The text that's written for a plan reads back as the same plan.
 - A save writes nothing if the plan differs from the one that was last read or saved only in which layout is showing, unless a write has failed since.
 - Opening fails if the file can't be read as a plan. A save only asks to replace what this run has read or tried to write, a failed write is never taken for a save, and no other code but the rescue of unsaved work touches a file. That a save goes through, and what the disk does with it, are only tested.
-- A rescue writes the whole plan, and only by a call that refuses a name that's taken. The plan is printed just if the rescue fails. Which name it takes, and that every way of ending leads to it, are only tested.
+- A rescue writes the whole plan, and only by a call that refuses a name that's taken. The plan is printed just if the rescue fails. That it takes the lowest number that's free, and that every way of ending leads to it, are only tested.
 
 The proofs are about calls that finish. They don't rule out a panic, or running out of memory, and they rely on the claims of Stet's standard library, such as those for JSON and sorting.
 
@@ -69,6 +89,6 @@ The proofs are about calls that finish. They don't rule out a panic, or running 
 
 ## What's only tested
 The proofs stop at the figures, so these are only tested:
-- The screen, the keys, the forms and the report, including how a booking's hours are read, that each figure and each post that's in the way is shown in its place, and that each key acts on the right pitch.
+- The screen, the keys, the forms, the report and the outlook's page and table, including how a booking's hours are read, that each figure and each post that's in the way is shown in its place, and that each key acts on the right pitch. So is that Enter makes the shifts that the page lists, and that playing a course by the keys gives its bills.
 - When the plan is saved: straight after each change, on quitting and on a signal. Those tests include a failing disk, a crash or a power cut in the middle of a save, two people with the same file open, a closed terminal, and a start with no terminal.
-- The largest field, of 1,000 by 1,000 m. With 234 pitches on it, a key takes about a third of a second.
+- The largest field, of 1,000 by 1,000 m. With 234 pitches on it, a key takes about a third of a second, and the outlook as long as it says above.

@@ -58,7 +58,7 @@ claim before io.save_new(path, _, _) {
 fn rescue_file(path: Path, number: Int) -> Path { "{path}.unsaved-{number}" }
 
 // How long the screen has to close after a signal such as SIGTERM. After that, unsaved work is
-// lost, and on the largest field each key that was typed ahead may take over a second.
+// lost, and on the largest field each key that was typed ahead may take several seconds.
 const time_to_stop = 2m
 const retry_interval = 500ms
 
