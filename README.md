@@ -75,7 +75,7 @@ The field is made of 1 m squares. The middle of a goal line lasts 120 hours of m
 - The two exact lengths and the side fit only one place. That the rounded ones meet within 5 cm of it, unless the corner is marked `*`, is only tested, and so is that mark.
 
 **The file**
-- The program reads and writes only the file that it was given, and only creates others under that name followed by `.unsaved-` and a number. `--print` and `--outlook` use no file once the plan is read. Stet's library writes each file by way of a hidden one beside it, `.NAME.….saving~`, which a crash may leave behind, and it follows a plan's name that's a link. This is a proof about the code, and isn't enforced as it runs: the limit in package.stet says `anything`, because a limit can't name a file beside an argument.
+- The program reads and writes only the file that it was given, and only creates others under that name followed by `.unsaved-` and a number. `--print` and `--outlook` write none. Stet's library writes each file by way of a hidden one beside it, `.NAME.….saving~`, which a crash may leave behind, and it follows a plan's name that's a link. This is a proof about the code, and isn't enforced as it runs: the limit in package.stet says `anything`, because a limit can't name a file beside an argument.
 - The text that's written for a plan reads back as the same plan.
 - A save writes nothing if the plan differs from the one that was last read or saved only in which layout is showing, unless a write has failed since.
 - Opening fails if the file can't be read as a plan. A save only asks to replace what this run has read or tried to write, a failed write is never taken for a save, and no other code but the rescue of unsaved work touches a file. That a save goes through, and what the disk does with it, are only tested.

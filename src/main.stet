@@ -31,7 +31,7 @@ Options is cli.Cli { file as "FILE" }
 claim never uses files except [PlanFile.open, PlanFile.save, plan_file.rescue]
 
 // The whole program touches only FILE and its rescue files. The first claim leaves it three calls
-// that reach a file, and the others say which paths they're given.
+// that reach a file, and the others say which paths they're given. Printing writes none.
 claim never uses files except [
   file_changes.snapshot,
   file_changes.Snapshot.replace_if_unchanged,
@@ -43,12 +43,14 @@ claim before file_changes.snapshot(path, _) {
 }
 
 claim before file_changes.Snapshot.replace_if_unchanged(_, path, _, _) {
-  any cli.read<Options>(_, _, _, _, _) returned options { path.bytes == options.file.path().bytes }
+  any cli.read<Options>(_, _, _, _, _) returned options {
+    not (options.print or options.outlook) and path.bytes == options.file.path().bytes
+  }
 }
 
 claim before io.save_new(path, _, _) {
   any cli.read<Options>(_, _, _, _, _) returned options {
-    any number: Int {
+    not (options.print or options.outlook) and any number: Int {
       number >= 1 and path.bytes == rescue_file(options.file.path(), number).bytes
     }
   }
