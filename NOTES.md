@@ -1,7 +1,7 @@
 # Notes
 
 ## Open questions
-- **What should the outlook do with a pitch that was saved with a post in its way?** It couldn't be put down there by hand, but it's there already. Here it stays put in both courses, unless a shift both clears the post and lowers the bill, as in `s`. The outlook could instead refuse such a layout.
+- **What should `b` do if the bookings would put two games on the same grass in another layout?** The ticket doesn't say, and rule 1 forbids it. Here `b` is refused as a whole, like a fence that would cut into one layout, so that the layouts aren't left half done. It could instead change the layouts that have room, and name the rest.
 
 ## Rules that must always hold
 1. Two pitches that are booked at the same time never overlap.
@@ -18,6 +18,9 @@
 12. Every shift along the shifting course is one that could be put down by hand, in that order.
 13. Neither a suggestion nor the outlook ever moves a fixed pitch.
 14. The program touches only the plan's file and its rescue files.
+15. `b` changes nothing but the bookings of pitches with the selected pitch's name. No pitch is moved, added or removed.
+16. What `b`'s message says happened is what happened.
+17. One `u` after `b` puts every layout back as it was.
 
 ## Other rules
 - Pitches, margins and the field are in whole metres, up to 1,000. Posts are placed to the centimetre, and may stand outside the field.
@@ -26,9 +29,12 @@
 - The edge of the field counts as a fence. A margin may touch a fence or a path, and gets no wear.
 - Times are on the 24-hour clock, and the hours from 1 to 7 are always shown with a zero. A booking lies within one day, and may start as another ends. One pitch's own bookings can't overlap.
 - A post may stand exactly on a margin's outer edge. Moving one inside a pitch or margin of any layout is refused, even from elsewhere on the same pitch. The refusal names the post and the pitch.
-- A plan that was saved with a post inside a pitch or margin opens with nothing moved, and the sidebar and the report say which post is in the way. That pitch can only be put down, edited or shifted so that it's clear of the posts. The rest works as usual, so it can be fixed or freed, and undo can put it back.
+- A plan that was saved with a post inside a pitch or margin opens with nothing moved, and the sidebar and the report say which post is in the way. That pitch can only be put down, edited or shifted so that it's clear of the posts. The rest works as usual, so it can be fixed or freed, `b` can give it bookings, and undo can put it back.
 - A layout may be copied while a post is in the way.
 - All layouts share the field, its damage, the posts and the rates. A fence, a path or a smaller field is refused if it would cut into any layout.
+- `b` gives the selected pitch's bookings, even if it has none, to every pitch of exactly that name in the other layouts, fixed or not. It never changes the layout that's showing, and does nothing while a pitch is being moved.
+- `b` counts the layouts that changed. If no other layout has the name, or all that do have these bookings, it says which, and there's nothing to save or undo. The same bookings in another order count as the same, and keep their order.
+- If `b` would leave two pitches too close while both are booked, no layout changes. The refusal names the first such layout, the two pitches and the booking.
 - A new pitch starts at the first place where it fits, row by row from the north-west, and is only turned if it has to be. That may be on a pitch that's booked at other times.
 - A new pitch or layout is offered a name that isn't in use. A name that's typed may repeat another.
 - A pitch may be carried anywhere, but only put down where it fits. A move that hasn't been put down isn't saved.
@@ -40,6 +46,7 @@
 - A pitch is fixed in one layout, and stays so when that's copied, the pitch is edited or moved by hand, or the season ends. It takes none of the nine suggestions, but its wear counts and other pitches keep clear of it. A new pitch is free.
 - The outlook covers 1 to 10 seasons, starting with this one, at today's price, rates and bookings. A plan from an earlier version has five, and nothing fixed.
 - In the outlook's shifting course, before each season, each pitch in turn, by its number, makes the shift that `s` would then choose for it, even if there are more than nine.
+- A pitch that was saved with a post in its way stays there in the outlook, unless a shift both clears the post and lowers the bill.
 - Each course marks its dearest season, the earliest on a tie. `--outlook` marks the lowest total in each column as cheapest, all of them on a tie.
 - Enter on the outlook makes this season's shifts as one step to undo. It closes the page even if there are none.
 - Given `--print` and `--outlook`, in either order, the report comes first.
