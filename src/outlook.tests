@@ -54,6 +54,21 @@ test "the shifts keep clear of the posts" {
   expect total(years) == 43_762.50
 }
 
+test "a pitch that was saved over a post stays, unless a shift clears the post and saves money" {
+  club = example_club()
+  (deep, near_the_edge) = (Post { x: 100, y: 40 }, Post { x: 4, y: 40 })
+  stuck = play(with_posts(club, Posts { ..club.posts, a: deep }), each(Course.all))
+  expect stuck.all(year => year.shifts().all(shift => shift.index != 0))
+
+  // Under 10s is over this post too, and 1 m east just clears it.
+  var plan = with_posts(club, Posts { ..club.posts, a: near_the_edge })
+  expect moves(play(plan, :shifting)[0]) == [(0, 5, 5), (2, 1, -5)]
+
+  // The same shifts would still clear the post, but there's nothing to save.
+  plan.rates.turf_life = 10_000
+  expect play(plan, :shifting).all(year => year.bill.cost == 0 and year.shifts().is_empty())
+}
+
 test "of seasons that cost the same, the earliest is the dearest" {
   expect dearest(play(plan_of([]), each(Course.all))) == 0
 
