@@ -76,6 +76,11 @@ pub fn are_separate(bookings: [Booking]) -> Bool {
   }
 }
 
+// The order in which they were typed doesn't matter.
+pub fn are_same(ours: [Booking], theirs: [Booking]) -> Bool {
+  ours.all(booking => theirs.has(booking)) and theirs.all(booking => ours.has(booking))
+}
+
 pub fn check_week(bookings: [Booking]) {
   claim succeeds == are_separate(bookings)
 

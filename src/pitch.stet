@@ -65,6 +65,12 @@ pub fn Pitch.area_with_margin(self) -> Rect { @area().grown(@margin) }
 
 pub fn Pitch.weekly_minutes(self) -> Int { @bookings.sum(booking => booking.end - booking.start) }
 
+// Only a pitch of the same name takes them, and only if it doesn't have them already.
+pub fn Pitch.with_bookings_of(self, source: Pitch) -> Pitch {
+  if @name != source.name or booking.are_same(@bookings, source.bookings) { return self }
+  Pitch { ..self, bookings: source.bookings }
+}
+
 // Moves it, but stops its lines at the edges of a field of this size.
 pub fn Pitch.slide(edit self, step: Point, field_width: Side, field_height: Side) {
   area = @area()

@@ -27,11 +27,12 @@ pub type Plan {
   claim every method except [set_field, end_season] { @field == old @field }
   claim every method except [end_season] { @season == old @season }
   // A layout that isn't showing is left alone.
-  claim every method except [remove_layout] {
+  claim every method except [remove_layout, carry_bookings] {
     every index, layout in old @layouts { index == old @current or @layouts.get(index) == layout }
   }
-  // A file may have a post on a pitch, but no change puts one there.
-  claim every method {
+  // A file may have a post on a pitch, but no change puts one there. `carry_bookings` may rebook
+  // such a pitch, but moves nothing.
+  claim every method except [carry_bookings] {
     has_no_new_hazard(@layouts, @posts, old @layouts, old @posts)
   }
 
@@ -209,6 +210,44 @@ pub fn Plan.remove_pitch(edit self, index: Size) {
   claim @pitches() == (old self).pitches().without(index)
 
   @layouts[@current].pitches.remove(index)
+}
+
+pub type Carried = no_namesake | already_there | changed(layout_count: Size)
+
+// Gives a pitch's bookings to every pitch of its name in the other layouts. If that would make one
+// of them unsafe, none is changed. This moves nothing, so a post in the way doesn't stop it.
+pub fn Plan.carry_bookings(edit self, index: Size) -> Carried {
+  require index < @pitches().size
+
+  source = @pitches()[index]
+  var layouts = List<Layout>(), has_namesake = false, count = 0
+  for at, layout in @layouts {
+    if at == @current or not layout.pitches.any(pitch => pitch.name == source.name) {
+      layouts.push(layout)
+      continue
+    }
+
+    has_namesake = true
+    rebooked = layout.with_bookings_of(source, @field)
+    if rebooked != layout { count += 1 }
+    layouts.push(rebooked)
+  }
+
+  @layouts = layouts
+  if count > 0 { :changed(count) } else if has_namesake { :already_there } else { :no_namesake }
+}
+
+// Namesakes may be on the same grass, so they're only checked once they all have the bookings.
+fn Layout.with_bookings_of(self, source: Pitch, field: Field) -> Layout {
+  pitches = @pitches.map(pitch => pitch.with_bookings_of(source))
+  for index, pitch in pitches {
+    if pitch != @pitches[index]
+        and placement.conflict(field, pitches, index, pitch) is some(conflict) {
+      fail Refusal { layout: @name, pitch: pitch.name, conflict }
+    }
+  }
+
+  Layout { name: @name, pitches }
 }
 
 pub fn Plan.switch_layout(edit self, step: Int) {
