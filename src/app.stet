@@ -119,6 +119,26 @@ pub fn App.fix_or_free_pitch(edit self) {
   @commit(changed)
 }
 
+pub fn App.carry_bookings(edit self) {
+  name = @selected_pitch()?.name else return
+  var changed = @plan
+  carried = changed.carry_bookings(@selected) catch refusal {
+    reason = refusal.conflict.message(refusal.pitch)
+    return @warn("No layout changed. With these bookings in {refusal.layout}, {reason}")
+  }
+
+  @notice = match carried {
+    :no_namesake => :warning("No other layout has a pitch named {name}.")
+    :already_there => :news("The other layouts already have these bookings for {name}.")
+    :changed(count) => {
+      layouts = count.with_noun("layout", "layouts")
+      :news("Carried the bookings of {name}: {layouts} changed. Press u to undo.")
+    }
+  }
+
+  @commit(changed)
+}
+
 fn App.pick_up(edit self) {
   if @mode is :browsing and @selected_pitch() is some(pitch) {
     @mode = :moving(HeldPitch { index: @selected, pitch })

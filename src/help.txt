@@ -10,8 +10,9 @@ Pitches                                   Layouts
   x       remove it                         c    set the field, posts and rates
   s       suggest shifts that save turf     p    show costs and measurements
   f       fix it in place, or free it       o    show the seasons' outlook,
-                                                 where Enter makes the shifts
-                                            E    end the season
+  b       give its bookings to pitches           where Enter makes the shifts
+          of its name in other layouts      E    end the season
+
 Other keys
   z  zoom     u  undo     q  quit
 

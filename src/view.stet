@@ -124,6 +124,7 @@ fn browsing_keys(edit app: App) {
   if ui.is_pressed(:tab, mods: :shift) { app.select_next(-1) }
   if ui.is_pressed(:char('t')) { app.turn_pitch() }
   if ui.is_pressed(:char('f')) { app.fix_or_free_pitch() }
+  if ui.is_pressed(:char('b')) { app.carry_bookings() }
   if ui.is_pressed(:char('x')) { app.remove_pitch() }
   if ui.is_pressed(:char('n')) { app.copy_layout() }
   if ui.is_pressed(:char('[')) { app.switch_layout(-1) }
