@@ -8,7 +8,7 @@ import ./plan { Plan }
 import ./plan_json
 import ./rates { Money }
 import ./samples { example_club, junior, plan_of }
-import ./screens { after_keys, escape, set_seasons }
+import ./screens { after_keys, clear, club_after, escape, set_seasons }
 
 fn plan_with_pitch_at(x: u8) -> Plan { plan_of([junior(x, 10, "Sat 10-16")]) }
 
@@ -366,5 +366,57 @@ test "whatever keeps the screen from opening, no file is written" with scenarios
     )
     expect planner.wait_for_exit(1s) == 1
     expect read_file("club.json") == contents and read_file("club.json.unsaved-1") is none
+  })
+}
+
+fn printed(flag: Str) -> Text {
+  printer = start_command("club.json {flag}")
+  expect printer.wait_for_exit(1s) == 0
+  printer.stdout()
+}
+
+// The report, without the costs that come before its layouts.
+fn tapes() -> Text? {
+  printed("--print").cut_text("Tape measurements").1.map(rest => "{rest}")
+}
+
+test "carried bookings are saved at once, and change the costs but no tape" with scenarios {
+  run_as_written()
+  scenarios.run(main.main, autostart: false, () => {
+    write_file("club.json", plan_json.encode(club_after("no\r")))
+    tapes_before = tapes()
+    planner = start_planner()
+    type_and_wait(planner, "e\t{clear}Wed 19-21, Sat 14-16\r")
+    expect costs_in("club.json") == [5_737.50, 1_725.00]
+    type_and_wait(planner, "b")
+    expect costs_in("club.json") == [2_550.00, 1_725.00]
+    type_and_wait(planner, "q")
+
+    expect planner.exit_code() == 0 and tapes_before is not none and tapes() == tapes_before
+    for cost in ["2,550.00", "1,725.00"] { expect printed("--print").contains(cost) }
+    for total in ["37,300.00", "21,400.00", "33,950.00", "20,700.00"] {
+      expect printed("--outlook").contains(total)
+    }
+  })
+}
+
+test "if b changes no layout, the file isn't written again" with scenarios {
+  run_as_written()
+  (keys, message) = each(
+    ("e{clear}first xi\r", "No other layout has a pitch named first xi."),
+    ("", "already have these bookings"),
+    ("x\te\t{clear}Sat 14-16\r", "No layout changed."),
+  )
+  edited = after_keys(club_after("no\r"), keys).app
+  scenarios.run(main.main, autostart: false, () => {
+    contents = "  {plan_json.encode(edited.plan)}\n"  // A save would drop the spaces.
+    write_file("club.json", contents)
+    planner = start_planner()
+    type_and_wait(planner, "{"\t".repeat(edited.selected)}b")
+    expect screen_of(planner).contains(message)
+    type_and_wait(planner, "u")
+    expect screen_of(planner).contains("There's nothing to undo.")
+    type_and_wait(planner, "q")
+    expect planner.exit_code() == 0 and read_file("club.json") == contents
   })
 }
