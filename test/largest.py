@@ -99,6 +99,29 @@ def stop_while_busy_with_unsaved_work():
     assert "Layout 2" in report("club.json.unsaved-1")
 
 
+def carry_bookings_to_every_pitch():
+    with open("club.json") as file:
+        plan = json.load(file)
+
+    saturday = [
+        {**pitch, "name": "Cup"}
+        for pitch in plan["layouts"][0]["pitches"]
+        if pitch["name"].startswith("saturday")
+    ]
+    bookings = [{"day": "monday", "start": 600, "end": 780}]
+    plan["layouts"] = [{"name": "New times", "pitches": [{**saturday[0], "bookings": bookings}]}]
+    plan["layouts"] += [{"name": "Old times", "pitches": saturday}] * 3
+    with open("club.json", "w") as file:
+        json.dump(plan, file)
+
+    type_keys(b"bq")
+    with open("club.json") as file:
+        layouts = json.load(file)["layouts"]
+
+    rebooked = [{**pitch, "bookings": bookings} for pitch in saturday]
+    assert [layout["pitches"] for layout in layouts[1:]] == [rebooked] * 3
+
+
 signal.alarm(300)
 write_plan()
 before = bill()
@@ -113,3 +136,5 @@ stop_while_busy_with_unsaved_work()
 
 type_keys(b"lj\rza1\r\rp" + ESC + b"dbLJ5" + ESC + b"c\rEyq")
 assert report().startswith("Turf costs for season 2")
+
+carry_bookings_to_every_pitch()
