@@ -78,6 +78,8 @@ pub fn are_separate(bookings: [Booking]) -> Bool {
 
 // The order in which they were typed doesn't matter.
 pub fn are_same(ours: [Booking], theirs: [Booking]) -> Bool {
+  claim result == every booking: Booking { ours.has(booking) == theirs.has(booking) }
+
   ours.all(booking => theirs.has(booking)) and theirs.all(booking => ours.has(booking))
 }
 
