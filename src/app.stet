@@ -51,6 +51,8 @@ pub fn App.commit(edit self, take changed: Plan) {
 }
 
 pub fn App.undo(edit self) {
+  claim @plan == if (old @earlier_plans).last() is some(last) { last.value } else { old @plan }
+
   earlier = @earlier_plans.pop() else return @warn("There's nothing to undo.")
   @plan = earlier.into_owned()
   @mend_selection()
@@ -120,6 +122,16 @@ pub fn App.fix_or_free_pitch(edit self) {
 }
 
 pub fn App.carry_bookings(edit self) {
+  claim @selected == old @selected and @plan.current == old @plan.current
+
+  // It's one step to undo if it changes anything, and otherwise none.
+  claim if @plan == old @plan {
+    @earlier_plans == old @earlier_plans
+  } else {
+    @earlier_plans.map(earlier => earlier.value)
+      == (old @earlier_plans).map(earlier => earlier.value) + [old @plan]
+  }
+
   name = @selected_pitch()?.name else return
   var changed = @plan
   carried = changed.carry_bookings(@selected) catch refusal {
