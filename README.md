@@ -15,12 +15,14 @@ If it ends with changes that it can't save, whether by quitting, a signal or a c
 1. `c` sets the size of the field, the two posts, the price of turf, how fast it wears and how many seasons the outlook covers.
 2. `d` draws fences, paths and last season's damage.
 3. `a` adds a pitch, with its bookings, pattern of wear and safety margin. The arrows move it, `t` turns it and Enter puts it down.
-4. `n` copies the layout, so that you can try another, and `s` suggests shifts. `f` fixes a pitch that can't move every year, or frees it.
+4. `n` copies the layout, so that you can try another, and `s` suggests shifts. `f` fixes a pitch that can't move every year, or frees it. When a team's times change, edit its pitch with `e`, and `b` carries them to the other layouts.
 5. `o` gives the outlook, and Enter there makes this season's shifts.
 6. `p` compares the layouts' costs, and gives the measurements for marking out.
 7. `E` ends the season. Worn-out turf is replaced, and the other wear becomes next season's damage.
 
 Bookings are on the 24-hour clock, as in `Tue 18-19:30, Sat 14-16`. One that starts from 1 to 7 is refused unless it has a zero, so write `Sat 14-16` for the afternoon, or `Sat 02-04` for the night. Other hours aren't questioned: `8-10` always means the morning.
+
+`b` gives the selected pitch's bookings to every pitch of exactly that name in the other layouts, in place of those that they had, as one step to undo. If that would put two games on the same grass in any layout, it says where, and changes none. Move or rebook a pitch there, and try again.
 
 To try it on a club with four pitches:
 
@@ -69,6 +71,13 @@ The field is made of 1 m squares. The middle of a goal line lasts 120 hours of m
 **Changing the plan**
 - Ending a season wears the field by the layout that's showing. Just the squares on its bill become new turf. Other grass keeps its wear, less the club's regrowth and rounded down, so none starts the next season worn out. Fences, paths, layouts, posts and rates stay as they were.
 - Changing or removing one layout leaves the others and the ground alone. A resized field keeps every square that's still inside it.
+
+**Carrying bookings**
+- Every pitch of that name in the other layouts ends up with the selected pitch's bookings. One that had them already, in any order, is left as it was.
+- Nothing else changes: not the layout that's showing, the selection, any other pitch, or anything but the bookings of those pitches. No pitch is moved, added or removed.
+- It's refused just if a layout would then be unsafe, and then nothing changes.
+- The count is the number of layouts that changed. It finds no pitch of that name just if no other layout has one, and finds the bookings already there only if they are. The message's words, and the pitches that a refusal names, are only tested.
+- If it changes anything, one undo brings back the whole plan as it was. Otherwise it adds no step to undo.
 
 **Tapes**
 - Each length runs from its post to the corner of the pitch's lines, rounded to the nearest centimetre, and the corner is on the side that's given. The diagonal and the distance between the posts are right to the nearest centimetre too.
