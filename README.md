@@ -47,48 +47,55 @@ The field is made of 1 m squares. The middle of a goal line lasts 120 hours of m
 **Safety**
 - In every layout, even one that was read from an edited file, two pitches that are in use in the same minute never overlap, and neither is in the other's margin.
 - No pitch or margin covers a fence or a path, or leaves the field.
-- A pitch is only put down clear of both posts, and a post is only moved to where it's clear of every layout's pitches and margins. After any change, a post that's on a pitch or margin was already there, on that same pitch. Such a plan can come from a file, and still opens. Undo just brings back an earlier plan, which is only tested.
+- A pitch and its margin are only put down clear of both posts, and a post is only moved to where it's clear in every layout.
+- No change puts a post in a pitch's way. A plan that was saved like that still opens. A copy of that layout has the post in the way too, and undo can put the pitch back on it.
 - The search for room for a new pitch finds a place that keeps those rules, if there's one either way round.
 
 **The bill**
-- A square's wear is its damage plus the wear from each pitch on it. How much a pattern puts on each square, and the exact wear at which turf gives out, are only tested.
-- The bill is the price times the number of worn-out squares, each counted once. Away from the booked pitches, it only has turf that's already 100% worn.
+- A square's wear is last season's damage plus the wear from each pitch on it. How much a pattern puts on each square, and the exact wear at which turf gives out, are only tested.
+- The bill is the price times the number of worn-out squares, each counted once. A square with no booked pitch on it is only charged if it's already 100% worn.
 - "Paid for twice" is the number of those squares that are new turf. Straight after a season has ended, they're just the ones that are on both seasons' bills, wherever the pitches are moved.
 
 **Shifts**
 - Each suggested shift is allowed, and making it lowers the bill by just the saving that was quoted.
-- No allowed move of that pitch by up to 5 m each way saves more, or saves as much and is shorter. Of those that are as short, it's the furthest north, and then the furthest west.
+- It saves the most of that pitch's allowed shifts. A tie goes to the shortest, then the furthest north, and then the furthest west.
 - No shift is suggested for a fixed pitch.
 - The list has at most one shift for each pitch, with the largest saving first. A free pitch that could save anything is only left out for nine that save at least as much.
 
+Here and in the outlook, it's only tested that the shifts to choose from are all the moves of up to 5 m each way, and that each moves the pitch the way that it says.
+
 **The outlook**
 - Each course has the club's number of seasons, starting from the plan as it stands. Each season's bill is the right one for where the pitches then are, and the next season starts from what ending that one leaves.
-- Staying put moves nothing. In shifting, every pitch has its turn, by its number. It makes its best shift, by the rules above, or none if no shift lowers the bill, and nothing else changes.
+- Staying put moves nothing. In shifting, each pitch in turn, by its number, makes its best shift, or none if no shift lowers the bill, and nothing else changes.
 - Each of those shifts could be put down by hand when its turn comes. A pitch that was saved with a post in its way may stay there.
 - A fixed pitch is just as it was in every season.
 - A course's total is the sum of its bills, and the dearest season is the earliest that costs the most.
 
 **Changing the plan**
 - Ending a season wears the field by the layout that's showing. Just the squares on its bill become new turf. Other grass keeps its wear, less the club's regrowth and rounded down, so none starts the next season worn out. Fences, paths, layouts, posts and rates stay as they were.
-- Changing or removing one layout leaves the others and the ground alone. A resized field keeps every square that's still inside it.
+- Changing or removing one layout leaves the ground and the other layouts alone. Only `b` changes the other layouts' pitches.
+- A resized field keeps every square that's still inside it.
 
 **Carrying bookings**
 - Every pitch of that name in the other layouts ends up with the selected pitch's bookings. One that had them already, in any order, is left as it was.
-- Nothing else changes: not the layout that's showing, the selection, any other pitch, or anything but the bookings of those pitches. No pitch is moved, added or removed.
-- It's refused just if a layout would then be unsafe, and then nothing changes.
-- The count is the number of layouts that changed. It finds no pitch of that name just if no other layout has one, and finds the bookings already there only if they are. The message's words, and the pitches that a refusal names, are only tested.
+- Only those pitches' bookings change. No pitch is moved, added or removed, and the same layout and pitch stay selected.
+- It's refused if two pitches that are in use at once would overlap, or one would be in the other's margin, and then nothing changes. Nothing else stops it, not even a post in the way.
+- The outcome is right: how many layouts changed, that no other layout has the name, or that they already have the bookings. The message's words, and the pitches that a refusal names, are only tested.
 - If it changes anything, one undo brings back the whole plan as it was. Otherwise it adds no step to undo.
 
 **Tapes**
 - Each length runs from its post to the corner of the pitch's lines, rounded to the nearest centimetre, and the corner is on the side that's given. The diagonal and the distance between the posts are right to the nearest centimetre too.
-- The two exact lengths and the side fit only one place. That the rounded ones meet within 5 cm of it, unless the corner is marked `*`, is only tested, and so is that mark.
+- Before they're rounded, the two lengths and the side fit only one place. It's only tested that the rounded ones meet within 5 cm of the corner, or else that it's marked `*`.
 
 **The file**
-- The program reads and writes only the file that it was given, and only creates others under that name followed by `.unsaved-` and a number. `--print` and `--outlook` write none. Stet's library writes each file by way of a hidden one beside it, `.NAME.….saving~`, which a crash may leave behind, and it follows a plan's name that's a link. This is a proof about the code, and isn't enforced as it runs: the limit in package.stet says `anything`, because a limit can't name a file beside an argument.
+- The program reads and writes only the file that it was given, and creates only that and its rescue files, such as `club.json.unsaved-1`. `--print` and `--outlook` write nothing.
 - The text that's written for a plan reads back as the same plan.
-- A save writes nothing if the plan differs from the one that was last read or saved only in which layout is showing, unless a write has failed since.
-- Opening fails if the file can't be read as a plan. A save only asks to replace what this run has read or tried to write, a failed write is never taken for a save, and no other code but the rescue of unsaved work touches a file. That a save goes through, and what the disk does with it, are only tested.
-- A rescue writes the whole plan, and only by a call that refuses a name that's taken. The plan is printed just if the rescue fails. That it takes the lowest number that's free, and that every way of ending leads to it, are only tested.
+- A file that can't be read as a plan isn't opened, so it's never saved over.
+- A save only replaces what this run has read or tried to write, and a write that fails is never taken for a save. That a save goes through, and what the disk does with it, are only tested.
+- Switching layouts doesn't count as a change to the plan. That a plan with no changes isn't written again is only tested.
+- A rescue writes the whole plan, and never to a name that's taken. That it takes the lowest free number, that every way of ending leads to it, and that what's printed if it fails is the whole plan, are only tested.
+
+Stet's library does the writing. It follows a name that's a link, and goes by way of a hidden file, `.NAME.….saving~`, which a crash may leave behind. It may miss a change that another program makes at the very moment of a save. Nothing holds the program to its own files as it runs: package.stet allows `anything`, because a limit there can't name a file beside an argument.
 
 The proofs are about calls that finish. They don't rule out a panic, or running out of memory, and they rely on the claims of Stet's standard library, such as those for JSON and sorting.
 
@@ -98,6 +105,10 @@ The proofs are about calls that finish. They don't rule out a panic, or running 
 
 ## What's only tested
 The proofs stop at the figures, so these are only tested:
-- The screen, the keys, the forms, the report and the outlook's page and table, including how a booking's hours are read, that each figure and each post that's in the way is shown in its place, and that each key acts on the right pitch. So is that Enter makes the shifts that the page lists, and that playing a course by the keys gives its bills.
+- That each key, `b` included, takes the proved step on the right pitch and keeps the result.
+- Undo, except straight after `b`.
+- The forms, including how a booking's hours are read.
+- The screen, the report and the outlook's page and table: that each figure, and each post that's in the way, is shown in its place.
+- That Enter makes the shifts that the outlook lists, and that playing a course by the keys gives its bills.
 - When the plan is saved: straight after each change, on quitting and on a signal. Those tests include a failing disk, a crash or a power cut in the middle of a save, two people with the same file open, a closed terminal, and a start with no terminal.
 - The largest field, of 1,000 by 1,000 m. With 234 pitches on it, a key takes about a third of a second, and the outlook as long as it says above.
