@@ -26,3 +26,23 @@ These follow the ticket, README.md or NOTES.md, but each could hurt someone. I s
 5. **`b` books games on a pitch that has a post in its way, and doesn't say so.** The report warns of the post, but the outlook doesn't.
 6. **Making the field smaller drops what was drawn there, without a word.** A fence in the strip that's cut off doesn't come back when the size is put right. `u` restores it, but only in that run.
 7. **Work that shows "Not saved" can still be lost in two ways.** If the plan's folder has gone, as with an unplugged stick, and the terminal is closed, there's nowhere to rescue or print it. And on the largest field, `s` and 150 digits typed ahead outlasted the two minutes after SIGTERM, so no rescue file was written.
+
+## 2027-01-08, at 059eb13
+A second look, where the review above didn't go. I found no new bug. The code hasn't changed, so its bug and its seven points still stand.
+
+### What I tried
+All of it was on the built program, and the keys were typed in tmux at 80 by 24.
+- 300 new pitches on 60 random fields with fences, paths and posts, against a separate search. 218 started where NOTES.md says, and the other 82 had no room and were refused.
+- Pegging out those pitches from the printed lengths and sides. All 716 corners without a `*` were within 3.1 cm.
+- Plans that were made by the builds of 07ab528, 21d01c2 and f41eff0. Each opens, with the same bills and tapes.
+- Thirteen ways of ending with unsaved work, on the example club and the largest field. They included Ctrl-Z and then `kill`, `exit`, `bg` or a closed terminal, two signals, and Ctrl-C straight after `q`. Each left a rescue file.
+- 25 uses of `kill -9` during saves, a limit on a file's size, a missing folder, a name of 255 bytes, a dangling link, and rescue names that were taken by a link or a folder. Edited files with a byte-order mark, CRLF, an unknown key or a repeated one. I ran as root, so I couldn't try a file that may not be written.
+- 38 odd prices, posts and sizes in the settings, other terminals' codes for keys, and names with joiners or flags.
+- 690 pitches, 200 layouts, painting a million squares, and ending 30 seasons of the largest field and undoing them. The slowest single key, apart from `o`, was looking for room on a full field, at about 4 seconds.
+
+### For the owner to decide
+These follow README.md or look deliberate, but each could hurt someone. I saw each one happen.
+1. **The plan that's printed as a last resort can be too long to copy.** In the example club, press `o`, Enter, `E` and `y` four times. Move the plan's folder away, as if a stick were unplugged, and press `n` and `q`. It prints 181 KB, or about 2,260 rows, and says to copy that. With tmux's usual 2,000 rows of history, the start had gone, and with it every layout and pitch. After just one season it's 110 KB. The output can't be sent to a file, since the screen won't open then, and `q` doesn't ask first. The message says that the file "has changed", and not that it's missing, so nothing suggests plugging the stick back in.
+2. **Clearing damage with `g` also wipes out fences and paths, without a word.** The sidebar calls it "fresh grass", and doesn't say that it differs from `0`, which leaves them alone. In the example club, draw a box from 110 to 120 m east, down the whole field, and press `g`. The path goes. Esc, `L` and Enter then put First XI down across the real path, for a lower bill.
+3. **`X` removes a whole layout without asking, and it's what `x` becomes with Caps Lock on.** `U` then undoes nothing, and clears the message that said what was removed. `u` brings it back, but only in that run.
+4. **A rescue file doesn't keep the plan's permissions.** A plan that only its owner could read (600) was rescued to a file that anyone could (644). An ordinary save keeps them.
