@@ -1,0 +1,102 @@
+// These tests type at the real main while a slow disk keeps it busy.
+import server/scenarios { HostProcess, read_file, set_disk_fault, start_command, wait, write_file }
+import ./main
+import ./plan { Plan }
+import ./plan_json
+import ./samples { junior, plan_of }
+import ./screens { after_keys, escape }
+
+// It has shifts to suggest.
+fn worn_plan() -> Plan {
+  after_keys(plan_of([junior(10, 10, "Sat 10-16")]), "Ey").app.plan
+}
+
+// The keys that open, leave or act on a page of shifts, and those that can run together with an
+// Esc to make the code of another key.
+table Press | code: Str {
+  outlook   | "o"
+  suggest   | "s"
+  escape    | "\x1b"
+  enter     | "\r"
+  one       | "1"
+  tab       | "\t"
+  add       | "a"
+  edit_it   | "e"
+  previous  | "["
+  next      | "]"
+  far_west  | "H"
+  down      | "\x1b[B"
+  alt_b     | "\x1bb"
+  alt_x     | "\x1bx"
+  alt_open  | "\x1b["
+  paste     | "\x1b[200~o\x1b1é\x1b[201~"
+}
+
+// Types the keys a tenth of a second apart, after an n that takes a long time to save or no time,
+// and returns the plan that's left.
+fn plan_after(codes: [Str], is_busy: Bool) -> Plan? {
+  write_file("club.json", plan_json.encode(worn_plan()))
+  planner = start_command("club.json", has_terminal: true)
+  wait(1s)
+  if is_busy { set_disk_fault(:slow(2s)) }
+  type_slowly(planner, ["n"])
+  type_slowly(planner, codes)
+  if is_busy {
+    expect read_file("club.json") == plan_json.encode(worn_plan())
+  }
+
+  set_disk_fault(:ok)
+  type_slowly(planner, ["\x03"])
+  expect planner.wait_for_exit(1m) == 130
+  plan_json.decode(try read_file("club.json"))
+}
+
+fn type_slowly(planner: HostProcess, codes: [Str]) {
+  for code in codes {
+    planner.type_text(code)
+    wait(100ms)
+  }
+}
+
+test "keys that are pressed while it's busy do what they'd do after a wait" (presses: [Press; 10])
+    with scenarios {
+  // Only a change can show what the last keys did.
+  codes = presses[..].map(press => press.code) + ["\r", "x"]
+  scenarios.run(main.main, autostart: false, () => {
+    waited = plan_after(codes, is_busy: false)
+    expect waited is not none and plan_after(codes, is_busy: true) == waited
+  })
+}
+
+// Any one key that neither opens a page of shifts nor moves a pitch by hand.
+fn other_key() -> Str {
+  each(Press.all.filter(press => press is not :outlook | :suggest | :far_west | :down)).code
+}
+
+fn has_no_shift(plan: Plan?) -> Bool {
+  plan?.pitches().first()?.area() == worn_plan().pitches()[0].area()
+}
+
+test "no key makes a shift once its page has been left" with scenarios {
+  run_as_written()
+  (page, accept) = each(("o", "\r"), ("s", "1"))
+  codes = [page, escape, other_key(), accept]
+  scenarios.run(main.main, autostart: false, () => {
+    expect has_no_shift(plan_after(codes, is_busy: true))
+  })
+}
+
+test "nor does one if the page was left while the plan was being opened" with scenarios {
+  run_as_written()
+  (page, accept) = each(("o", "\r"), ("s", "1"))
+  (between, is_late) = ("{each("", "[")}{other_key()}", each(false, true))
+  scenarios.run(main.main, autostart: false, () => {
+    write_file("club.json", plan_json.encode(worn_plan()))
+    planner = start_command("club.json", has_terminal: true)
+    planner.type_text("{page}{escape}{between}")
+    if is_late { wait(1s) }
+    type_slowly(planner, [accept, "\x03"])
+    expect planner.wait_for_exit(1m) == 130
+    expect has_no_shift(plan_json.decode(read_file("club.json") else ""))
+  })
+}
