@@ -21,6 +21,7 @@
 15. `b` changes nothing but the bookings of pitches with the selected pitch's name. No pitch is moved, added or removed.
 16. What `b`'s message says happened is what happened.
 17. One `u` after `b` puts every layout back as it was.
+18. No shift is made by a key that was pressed after leaving its page.
 
 ## Other rules
 - Pitches, margins and the field are in whole metres, up to 1,000. Posts are placed to the centimetre, and may stand outside the field.
@@ -54,9 +55,10 @@
 - Amounts have no currency sign. The price of a square includes laying it.
 - A corner is marked `*` if its tapes are within 15 degrees of being in line, or within 30 if one of them is under 2 m.
 - A pitch's lines and name never hide worn-out turf on the map. The name moves down, or is left out.
-- A letter that's pressed with Alt, or within 50 ms of Esc, is never a command.
+- A letter that's pressed with Alt, or within 50 ms of Esc, is never a command, whether or not the program is busy.
+- If keys from before the screen opened are dropped, an outlook or list of shifts that earlier keys opened is closed, since one of them may have been its Esc.
 - Undo goes back to the start of this run. Switching layouts isn't a step to undo.
 - A plan that's only looked at isn't written again, even on quitting. Opening the outlook or switching layouts is only looking: the layout that's showing is saved along with the next change.
 - A missing file is only created once the screen has opened.
 - If the file was changed by someone else, it isn't overwritten. A save that fails is tried again twice a second, and the screen says "Not saved" until one goes through. Quitting with changes that can't be saved exits with 1.
-- After a signal, the program has two minutes to finish the keys that it has read. Then it's stopped, with no last save.
+- After a signal, the program has two minutes to finish the keys that it has begun on. Then it's stopped, with no last save.

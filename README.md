@@ -9,6 +9,8 @@ A full-screen terminal program that fits full-size and junior soccer pitches ont
 
 It's laid out for a terminal of 80 by 24 or more. Press `?` for all the keys.
 
+Keys that you press while it's busy do what they'd do had you waited. The one limit is the moment before the screen first opens, when it can't tell Esc and another key from Alt with that key, or from a key such as Home. It drops those, and every key that's waiting behind them, and says so. Arrows are kept.
+
 If it ends with changes that it can't save, whether by quitting, a signal or a closed terminal, it writes the whole plan to `club.json.unsaved-1`, or the lowest number that's free, and gives that name on standard error. The new file opens like any plan. If that can't be written either, the plan is printed.
 
 ## A year with it
@@ -106,6 +108,7 @@ The proofs are about calls that finish. They don't rule out a panic, or running 
 ## What's only tested
 The proofs stop at the figures, so these are only tested:
 - That each key, `b` included, takes the proved step on the right pitch and keeps the result.
+- That keys do the same while the program is busy, and so that none makes a shift once its page has been left.
 - Undo, except straight after `b`.
 - The forms, including how a booking's hours are read.
 - The screen, the report and the outlook's page and table: that each figure, and each post that's in the way, is shown in its place.

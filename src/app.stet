@@ -67,6 +67,12 @@ pub fn App.undo(edit self) {
 
 pub fn App.warn(edit self, message: Str) { @notice = :warning(message) }
 
+// One of them may have been the Esc that left a page of shifts, so the next key mustn't make one.
+pub fn App.report_dropped_keys(edit self) {
+  if @mode is :reading_outlook(_) | :choosing_shift(_) { @mode = :browsing }
+  @warn("Some keys that were pressed before the screen opened were dropped.")
+}
+
 fn App.mend_selection(edit self) {
   if @selected >= @plan.pitches().size { @selected = 0 }
 }

@@ -11,6 +11,7 @@ import terminal
 import extra/term_ui as ui
 import ./app { App }
 import ./field { Field }
+import ./keyboard { Backlog, Typed, TypedKeys }
 import ./outlook_page
 import ./plan { Plan }
 import ./plan_file { PlanFile }
@@ -64,7 +65,13 @@ fn rescue_file(path: Path, number: Int) -> Path { "{path}.unsaved-{number}" }
 const time_to_stop = 2m
 const retry_interval = 500ms
 
-type State { app: App, file: PlanFile, has_started: Bool = false, save_failure: Text? = none }
+type State {
+  app: App,
+  file: PlanFile,
+  has_started: Bool = false,
+  ending: ui.Ending = :interrupted,
+  save_failure: Text? = none,
+}
 
 fn State.keep_saved(edit self, path: Path) {
   if @file.is_up_to_date(@app.plan) and @save_failure is none { return }
@@ -83,18 +90,31 @@ fn run_on_screen(edit state: State, path: Path) -> ui.Ending {
     used.bytes == path.bytes
   }
 
-  (ending, received) = terminal.full_screen(time_to_stop, screen => with ScreenIo = screen.io() {
+  (_, received) = terminal.full_screen(time_to_stop, screen => {
     state.has_started = true
-    options = ui.Options { uses_mouse: false }
-    ui.run(edit state, options, (edit draft, edit provider) => with ui.View = edit provider {
-      view.show(edit draft.app, draft.save_failure)
-      draft.keep_saved(path)
-    })
+    with Typed = Backlog.new(), ScreenIo = screen.io(), ScreenIo = TypedKeys {} {
+      keyboard.listen_during(edit state, (edit lent) => run_view(edit lent, path))
+    }
   })
 
   // If a signal stopped the program, it exits by that signal once main has returned.
   if received is some(signal) { Signals.exit_with_signal(signal) }
-  ending
+  state.ending
+}
+
+fn run_view(edit state: State, path: Path) {
+  claim before file_changes.snapshot(used, _) { used.bytes == path.bytes }
+  claim before file_changes.Snapshot.replace_if_unchanged(_, used, _, _) {
+    used.bytes == path.bytes
+  }
+
+  options = ui.Options { uses_mouse: false }
+  state.ending = ui.run(edit state, options, (edit draft, edit provider) => {
+    with ui.View = edit provider {
+      view.show(edit draft.app, draft.save_failure)
+      draft.keep_saved(path)
+    }
+  })
 }
 
 fn edit_plan(take file: PlanFile, path: Path) -> u8 {

@@ -4,7 +4,7 @@ import ./main
 import ./plan { Plan }
 import ./plan_json
 import ./samples { junior, plan_of }
-import ./screens { after_keys, escape }
+import ./screens { after_keys, clear, down, escape, shift_right }
 
 // It has shifts to suggest.
 fn worn_plan() -> Plan {
@@ -98,5 +98,33 @@ test "nor does one if the page was left while the plan was being opened" with sc
     type_slowly(planner, [accept, "\x03"])
     expect planner.wait_for_exit(1m) == 130
     expect has_no_shift(plan_json.decode(read_file("club.json") else ""))
+  })
+}
+
+test "keys from before the screen opened count, up to one that may hide an Esc" with scenarios {
+  run_as_written()
+  (typed, counted, is_dropped): (Text, Text, Bool) = each(
+    ("f{down}{shift_right}\r", "f{down}{shift_right}\r", false),
+    ("l\n", "l\r", false),
+    ("fo{escape}", "fo{escape}", false),
+    ("f{escape}xn", "f", true),
+    ("f{escape}[H\rn", "f", true),
+  )
+  scenarios.run(main.main, autostart: false, () => {
+    write_file("club.json", plan_json.encode(worn_plan()))
+    planner = start_command("club.json", has_terminal: true)
+    type_slowly(planner, [typed])
+    expect planner.terminal_output().contains("were dropped") == is_dropped
+    type_slowly(planner, ["n"])
+    expect read_file("club.json")
+      == plan_json.encode(after_keys(worn_plan(), "{counted}n").app.plan)
+  })
+}
+
+test "a paste, an accent and a code that arrives in two parts all reach a form" with scenarios {
+  run_as_written()
+  scenarios.run(main.main, autostart: false, () => {
+    codes = ["r", clear, "\x1b[200~Ol", "d\x1b[201~", "é", "\x1b[1;", "5D", "!", "\r"]
+    expect plan_after(codes, is_busy: each(false, true))?.layout().name == "!Oldé"
   })
 }

@@ -4,6 +4,7 @@ import extra/tui { Style }
 import ./app { App, Notice }
 import ./dialogs
 import ./field_map { Scene }
+import ./keyboard
 import ./keys
 import ./plan { Plan }
 import ./report
@@ -15,8 +16,9 @@ const warning_style = Style { color: :red, bold: true }
 
 pub fn show(edit app: App, save_failure: Text? = none) {
   // A notice stays until the next key.
-  ui.intercept_keys(_ => {
+  ui.intercept_keys(event => {
     app.notice = none
+    if event == keyboard.dropped { app.report_dropped_keys() }
     false
   })
 
