@@ -2,7 +2,9 @@
 // fail.
 import unix { SignalKind }
 import extra/tui
-import server/scenarios { HostProcess, power_loss, read_file, start_command, wait, write_file }
+import server/scenarios {
+  HostProcess, power_loss, read_file, remove_file, start_command, wait, write_file,
+}
 import ./main
 import ./plan { Plan }
 import ./plan_json
@@ -311,6 +313,14 @@ test "work that can't be saved goes in a new file beside the first" with scenari
 
 type Ending = keys(Text) | signal(SignalKind) | end_of_input
 
+fn end_by(planner: HostProcess, ending: Ending) {
+  match ending {
+    :keys(keys) => planner.type_text(keys)
+    :signal(signal) => planner.signal(signal)
+    :end_of_input => planner.close_input()
+  }
+}
+
 test "however it ends, unsaved work takes the first free name, and no other" with scenarios {
   run_as_written()
   ending: Ending = each(
@@ -331,12 +341,7 @@ test "however it ends, unsaved work takes the first free name, and no other" wit
     write_file("club.json", "someone else's")
     for number in taken { write_file("club.json.unsaved-{number}", "") }
     type_and_wait(planner, "l\r")
-    match ending {
-      :keys(keys) => planner.type_text(keys)
-      :signal(signal) => planner.signal(signal)
-      :end_of_input => planner.close_input()
-    }
-
+    end_by(planner, ending)
     expect planner.wait_for_exit(1s) is some(code) and code != 0
     power_loss()
     expect read_file("club.json") == "someone else's"
@@ -348,6 +353,61 @@ test "however it ends, unsaved work takes the first free name, and no other" wit
         expect found == if taken.has(number) { some("") } else { none }
       }
     }
+  })
+}
+
+fn replace_file(contents: Text?) {
+  if contents is some(text) { write_file("club.json", text) } else { remove_file("club.json") }
+}
+
+test "a saved change is rescued if the file is then deleted, cut or replaced" with scenarios {
+  run_as_written()
+  example = plan_json.encode(example_club())
+  (contents, reason): (Text?, Str) = each(
+    (none, "is missing"),
+    (some("{example[..100]}"), "has changed"),
+    (some(example), "has changed"),
+  )
+  ending: Ending = each(:keys("q"), :keys("\x03"), :signal(:term), :signal(:hup), :end_of_input)
+  scenarios.run(main.main, autostart: false, () => {
+    write_file("club.json", example)
+    planner = start_planner()
+    type_and_wait(planner, "n")
+    replace_file(contents)
+    end_by(planner, ending)
+
+    expect planner.wait_for_exit(1s) is some(code) and (code == 1 or ending is :signal(_))
+    expect planner.stderr().contains(reason) and planner.stderr().contains("club.json.unsaved-1")
+    expect read_file("club.json.unsaved-1") == plan_json.encode(club_after("n"))
+    expect read_file("club.json") == contents
+  })
+}
+
+test "\"Not saved\" says whether the file is missing or has changed" with scenarios {
+  run_as_written()
+  (contents, reason): (Text?, Str) = each((none, "is missing"), (some(""), "has changed"))
+  scenarios.run(main.main, autostart: false, () => {
+    planner = start_planner()
+    wait(1s)
+    replace_file(contents)
+    type_and_wait(planner, "n")
+    expect screen_of(planner)
+      .lines()
+      .any(line => line.starts_with("Not saved") and line.contains(reason))
+  })
+}
+
+test "a run that changed nothing writes nothing, even if its file has gone" with scenarios {
+  run_as_written()
+  has_file = each(true, false)
+  scenarios.run(main.main, autostart: false, () => {
+    if has_file { write_file("club.json", plan_json.encode(example_club())) }
+    planner = start_planner()
+    for keys in ["\to", escape] { type_and_wait(planner, keys) }
+    remove_file("club.json")
+    type_and_wait(planner, "q")
+    expect planner.exit_code() == 0
+    expect read_file("club.json") is none and read_file("club.json.unsaved-1") is none
   })
 }
 
