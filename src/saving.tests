@@ -411,6 +411,51 @@ test "a run that changed nothing writes nothing, even if its file has gone" with
   })
 }
 
+type Happening = change | undo | look | delete | cut_short | put_back_older
+
+test "after any change, quitting leaves the whole plan in its file or a rescue file"
+    with scenarios {
+  run_as_written()
+  set_time_limit(120s)
+  happenings = [each(Happening.all), each(Happening.all), each(Happening.all)]
+  start = plan_with_pitch_at(10)
+  scenarios.run(main.main, autostart: false, () => {
+    write_file("club.json", plan_json.encode(start))
+    planner = start_planner()
+    wait(1s)
+    var typed = "", last_saved = read_file("club.json")
+    for happening in happenings {
+      match happening {
+        :change | :undo | :look => {
+          key = if happening is :change { "n" } else if happening is :undo { "u" } else { "]" }
+          planner.type_text(key)
+          typed.add(key)
+        }
+        :delete => remove_file("club.json")
+        :cut_short => write_file("club.json", plan_json.encode(start)[..100])
+        :put_back_older => write_file("club.json", plan_json.encode(start))
+      }
+
+      may_save = read_file("club.json") == last_saved
+      wait(1s)
+      if may_save { last_saved = read_file("club.json") }
+    }
+
+    left = read_file("club.json")
+    type_and_wait(planner, "q")
+    expect read_file("club.json") == left
+
+    rescued = read_file("club.json.unsaved-1")
+    needs_rescue = happenings.has(:change) and left != last_saved
+    expect planner.exit_code() == (if needs_rescue { 1 } else { 0 })
+    expect (rescued is not none) == needs_rescue
+    if happenings.has(:change) {
+      kept = plan_json.decode(rescued else left else "")
+      expect kept.has_same_work(after_keys(start, typed).app.plan)
+    }
+  })
+}
+
 test "whatever keeps the screen from opening, no file is written" with scenarios {
   (has_terminal, has_piped_output, has_piped_input) =
     each((false, false, false), (true, true, false), (true, false, true))
