@@ -22,6 +22,7 @@
 16. What `b`'s message says happened is what happened.
 17. One `u` after `b` puts every layout back as it was.
 18. No shift is made by a key that was pressed after leaving its page.
+19. On quitting after a change, the whole plan is in its file or a rescue file, or is printed.
 
 ## Other rules
 - Pitches, margins and the field are in whole metres, up to 1,000. Posts are placed to the centimetre, and may stand outside the field.
@@ -60,5 +61,6 @@
 - Undo goes back to the start of this run. Switching layouts isn't a step to undo.
 - A plan that's only looked at isn't written again, even on quitting. Opening the outlook or switching layouts is only looking: the layout that's showing is saved along with the next change.
 - A missing file is only created once the screen has opened.
-- If the file was changed by someone else, it isn't overwritten. A save that fails is tried again twice a second, and the screen says "Not saved" until one goes through. Quitting with changes that can't be saved exits with 1.
+- If the file was changed by someone else, it isn't overwritten. A save that fails is tried again twice a second, and the screen says "Not saved" until one goes through, and whether the file is missing or has changed. Quitting with changes that can't be saved exits with 1.
+- After a change, even one that was undone, ending with a file that isn't byte for byte what was last saved counts as ending with unsaved work. That includes a later save by someone else. Creating a missing file isn't a change.
 - After a signal, the program has two minutes to finish the keys that it has begun on. Then it's stopped, with no last save.

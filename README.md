@@ -11,7 +11,7 @@ It's laid out for a terminal of 80 by 24 or more. Press `?` for all the keys.
 
 Keys that you press while it's busy do what they'd do had you waited. The one limit is the moment before the screen first opens, when it can't tell Esc and another key from Alt with that key, or from a key such as Home. It drops those, and every key that's waiting behind them, and says so. Arrows are kept.
 
-If it ends with changes that it can't save, whether by quitting, a signal or a closed terminal, it writes the whole plan to `club.json.unsaved-1`, or the lowest number that's free, and gives that name on standard error. The new file opens like any plan. If that can't be written either, the plan is printed.
+If it ends with changes that it can't save, whether by quitting, a signal or a closed terminal, it writes the whole plan to `club.json.unsaved-1`, or the lowest number that's free, and gives that name on standard error. The new file opens like any plan. If that can't be written either, the plan is printed. It does the same if you've made a change and the file has since been deleted, cut short or replaced. It then says whether the file is missing or has changed, and leaves it as it is.
 
 ## A year with it
 1. `c` sets the size of the field, the two posts, the price of turf, how fast it wears and how many seasons the outlook covers.
@@ -95,7 +95,8 @@ Here and in the outlook, it's only tested that the shifts to choose from are all
 - A file that can't be read as a plan isn't opened, so it's never saved over.
 - A save only replaces what this run has read or tried to write, and a write that fails is never taken for a save. That a save goes through, and what the disk does with it, are only tested.
 - Switching layouts doesn't count as a change to the plan. That a plan with no changes isn't written again is only tested.
-- A rescue writes the whole plan, and never to a name that's taken. That it takes the lowest free number, that every way of ending leads to it, and that what's printed if it fails is the whole plan, are only tested.
+- The last step of a run that has made a change saves the plan, and reads the file again to see that it holds what was last saved. If either fails, the plan is rescued or printed. That every change is noted, and that every way of ending takes that step, are only tested.
+- A rescue writes the whole plan, and never to a name that's taken. That it takes the lowest free number, and that what's printed if it fails is the whole plan, are only tested.
 
 Stet's library does the writing. It follows a name that's a link, and goes by way of a hidden file, `.NAME.….saving~`, which a crash may leave behind. It may miss a change that another program makes at the very moment of a save. Nothing holds the program to its own files as it runs: package.stet allows `anything`, because a limit there can't name a file beside an argument.
 

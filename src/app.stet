@@ -35,6 +35,7 @@ pub type Notice = news(Text) | warning(Text)
 pub data App {
   plan: Plan,
   earlier_plans: List<Frozen<Plan>> = [],
+  has_changed: Bool = false,  // in this run, even if that has been undone
   mode: Mode = :browsing,
   selected: Size = 0,  // a pitch of the current layout, unless it has none
   zoom: Zoom = :whole_field,
@@ -46,7 +47,11 @@ pub data App {
 
 // Makes a change that can be undone.
 pub fn App.commit(edit self, take changed: Plan) {
-  if changed != @plan { @earlier_plans.push(Frozen.of(replace(edit @plan, changed))) }
+  if changed != @plan {
+    @earlier_plans.push(Frozen.of(replace(edit @plan, changed)))
+    @has_changed = true
+  }
+
   @mend_selection()
 }
 

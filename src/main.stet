@@ -29,7 +29,12 @@ data Options {
 
 Options is cli.Cli { file as "FILE" }
 
-claim never uses files except [PlanFile.open, PlanFile.save, plan_file.rescue]
+claim never uses files except [
+  PlanFile.open,
+  PlanFile.read_unchanged,
+  PlanFile.save,
+  plan_file.rescue,
+]
 
 // The whole program touches only FILE and its rescue files. The first claim leaves it three calls
 // that reach a file, and the others say which paths they're given. Printing writes none.
@@ -137,20 +142,40 @@ fn edit_plan(take file: PlanFile, path: Path) -> u8 {
   // A terminal that fails later on may leave work to save, but one that never opened can't.
   if not state.has_started { return exit_code }
 
-  state.file.save(path, state.app.plan) catch e { return keep_unsaved(state.app.plan, path, e) }
-  exit_code
+  if keep_work(edit state.file, path, state.app) { exit_code } else { 1 }
 }
 
-fn keep_unsaved(plan: Plan, path: Path, cause: io.Error) -> u8 {
+// Returns false if the plan had to be kept somewhere other than its own file.
+fn keep_work(edit file: PlanFile, path: Path, app: App) -> Bool {
+  claim if result {
+    file.is_up_to_date(app.plan) and (not app.has_changed or PlanFile.read_unchanged returned _)
+  } else {
+    plan_file.rescue returned _ or Console.print called
+  }
+
+  {
+    file.save(path, app.plan)
+
+    // A plan that's up to date isn't written again, but its file may have been lost since.
+    if app.has_changed { _ = file.read_unchanged(path) }
+  } catch e {
+    keep_unsaved(app.plan, path, "{e}")
+    return false
+  }
+
+  true
+}
+
+fn keep_unsaved(plan: Plan, path: Path, cause: LogLine) {
   claim before Console.print(_) { plan_file.rescue failed _ }
   claim plan_file.rescue returned _ or Console.print called
 
   rescued = plan_file.rescue(path, plan) catch _ {
     Console.print(plan_json.encode(plan))
-    return io.report(1, "pitch-planner: not saved, so copy the plan above into a new file: {cause}")
+    return Log.line("pitch-planner: not saved, so copy the plan above into a new file: {cause}")
   }
 
-  io.report(1, "pitch-planner: not saved: {cause}. The plan is in {rescued}")
+  Log.line("pitch-planner: not saved: {cause}. The plan is in {rescued}")
 }
 
 fn print_pages(file: PlanFile, path: Path, options: Options) -> u8 {

@@ -12,6 +12,13 @@ pub type PlanFile {
   last_attempt: List<u8>?,
 }
 
+// The file was there when this run last read or wrote it.
+pub data Missing { path: Text }
+
+pub Missing is Shown {
+  fn text(self) -> LogLine { "{@path} is missing" }
+}
+
 pub fn PlanFile.open(path: Path) -> PlanFile {
   claim never uses files except [files.read]
 
@@ -38,6 +45,21 @@ pub fn PlanFile.open(path: Path) -> PlanFile {
 // Which layout is showing isn't a reason to save, though it's saved along with any change.
 pub fn PlanFile.is_up_to_date(self, plan: Plan) -> Bool {
   @plan is some(saved) and saved.has_same_work(plan)
+}
+
+// Reads the file again, and fails unless it holds what this run last read or wrote.
+pub fn PlanFile.read_unchanged(self, path: Path) -> file_changes.Snapshot {
+  claim never uses files except [file_changes.snapshot]
+  claim if succeeds {
+    any file_changes.snapshot(used, _) returned found {
+      used.bytes == path.bytes and (found.bytes == @contents or found.bytes == @last_attempt)
+    }
+  }
+
+  found = file_changes.snapshot(path)
+  if found.bytes == @contents or found.bytes == @last_attempt { return found }
+  if found.bytes is none { fail Missing { path: path.display() } }
+  fail io.error(path, :changed)
 }
 
 // Fails if someone else has changed the file, since saving would erase their work.
@@ -69,9 +91,7 @@ pub fn PlanFile.save(edit self, path: Path, plan: Plan) {
 
   if @is_up_to_date(plan) { return }
 
-  found = file_changes.snapshot(path)
-  if found.bytes != @contents and found.bytes != @last_attempt { fail io.error(path, :changed) }
-
+  found = @read_unchanged(path)
   encoded = plan_json.encode(plan).into_bytes()
   self = PlanFile { plan: none, contents: found.bytes, last_attempt: encoded }
   found.replace_if_unchanged(path, encoded)
