@@ -1,5 +1,5 @@
 import ./geometry { Metres }
-import ./samples { junior, plan_of }
+import ./samples { example_club, junior, plan_of }
 import ./screens { after_keys, clear, escape }
 
 test "a line joins its ends with no gap" (x0: Metres, y0: Metres, x1: Metres, y1: Metres) {
@@ -56,4 +56,23 @@ test "undo works while drawing, even if it shrinks the field under the cursor" {
   expect after_keys(plan_of([]), "dfu").app.plan == plan_of([])
   expect after_keys(plan_of([]), "c{clear}900\rdbuf").app.plan
     == after_keys(plan_of([]), "df").app.plan
+}
+
+// On the example club, this boxes 110 to 120 m east down the whole field, which takes in its path.
+// The cursor starts at (90, 60), and each box is drawn from the same corner.
+const to_the_path = "dLLKKKKKK"
+const box_down = "bLJJJJJJJJJJJJ"
+const and_back = "HKKKKKKKKKKKK"
+
+fn path_area(field: Field) -> Int {
+  field.rows.sum(row => row.value.count(square => square is :path))
+}
+
+test "clearing damage leaves the path, so a pitch still can't cross it" {
+  damage = "{to_the_path}{box_down}w{and_back}"
+  expect after_keys(example_club(), damage).screen.contains("Turf bill 19,237.50")
+
+  cleared = after_keys(example_club(), "{damage}{box_down}g{escape}L\r")
+  expect cleared.app.plan.bill().cost == 5_737.50 and path_area(cleared.app.plan.field) == 240
+  expect cleared.screen.contains("First XI or its margin would cross a path")
 }
