@@ -54,6 +54,11 @@ fn part_way(from: Int, to: Int, step: Int, steps: Int) -> Int {
 }
 
 pub fn Brush.paint(self, edit field: Field, paint: Paint) {
+  // Drawing turf of any kind never removes a fence or a path.
+  claim if paint is :ground(square) | :condition(square) and square.is_turf() {
+    field.has_obstacles_of(old field)
+  }
+
   for area in @stroke() {
     for y in area.top..area.bottom {
       for x in area.left..area.right {
