@@ -23,6 +23,7 @@
 17. One `u` after `b` puts every layout back as it was.
 18. No shift is made by a key that was pressed after leaving its page.
 19. On quitting after a change, the whole plan is in its file or a rescue file, or is printed.
+20. Drawing damage or fresh grass never removes a fence or a path.
 
 ## Other rules
 - Pitches, margins and the field are in whole metres, up to 1,000. Posts are placed to the centimetre, and may stand outside the field.

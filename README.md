@@ -76,6 +76,7 @@ Here and in the outlook, it's only tested that the shifts to choose from are all
 **Changing the plan**
 - Ending a season wears the field by the layout that's showing. Just the squares on its bill become new turf. Other grass keeps its wear, less the club's regrowth and rounded down, so none starts the next season worn out. Fences, paths, layouts, posts and rates stay as they were.
 - Changing or removing one layout leaves the ground and the other layouts alone. Only `b` changes the other layouts' pitches.
+- Drawing damage, fresh grass or new turf leaves every fence and path as it was.
 - A resized field keeps every square that's still inside it.
 
 **Carrying bookings**

@@ -1,8 +1,9 @@
 // The state of the interface, and what the user can do to it. Nothing here knows about the screen
 // or the disk.
 import ./bill { money_text }
-import ./brush { Brush, Paint }
+import ./brush { Brush }
 import ./entry
+import ./field { Square }
 import ./geometry { Point }
 import ./outlook_page
 import ./pitch { Format, Pitch, unused_name }
@@ -261,10 +262,12 @@ pub fn App.start_drawing(edit self) {
   @mode = :drawing(Brush { cursor: @plan.field.bounds().centre() })
 }
 
-pub fn App.paint(edit self, paint: Paint) {
+pub fn App.paint(edit self, square: Square) {
+  claim if square.is_turf() { @plan.field.has_obstacles_of(old @plan.field) }
+
   :drawing(brush) = @mode else return
   var changed = @plan, field = @plan.field
-  brush.paint(edit field, paint)
+  brush.paint(edit field, square)
   changed.set_field(field) catch refusal { return @warn(refusal.message()) }
   @mode = :drawing(Brush { cursor: brush.cursor })
   @commit(changed)

@@ -10,10 +10,6 @@ pub data Brush { cursor: Point, mark: Mark? = none }
 // The other end of a box or a line.
 pub data Mark { at: Point, shape: Shape }
 
-pub type Paint =
-  | ground(Square)     // replaces whatever is there
-  | condition(Square)  // changes only turf, so it can be swept over a fence or a path
-
 pub fn Brush.move(edit self, step: Point, field: Field) {
   @cursor.x = (@cursor.x + step.x).clamp(0, field.width - 1)
   @cursor.y = (@cursor.y + step.y).clamp(0, field.height - 1)
@@ -53,19 +49,14 @@ fn part_way(from: Int, to: Int, step: Int, steps: Int) -> Int {
   from + (2 * (to - from) * step + steps).floor_div(2 * steps)
 }
 
-pub fn Brush.paint(self, edit field: Field, paint: Paint) {
-  // Drawing turf of any kind never removes a fence or a path.
-  claim if paint is :ground(square) | :condition(square) and square.is_turf() {
-    field.has_obstacles_of(old field)
-  }
+// Turf only replaces turf, so it can be swept over a fence or a path.
+pub fn Brush.paint(self, edit field: Field, square: Square) {
+  claim if square.is_turf() { field.has_obstacles_of(old field) }
 
   for area in @stroke() {
     for y in area.top..area.bottom {
       for x in area.left..area.right {
-        match paint {
-          :ground(square) => field.set(x, y, square)
-          :condition(square) => if field.at(x, y).is_turf() { field.set(x, y, square) }
-        }
+        if field.at(x, y).is_turf() or not square.is_turf() { field.set(x, y, square) }
       }
     }
   }

@@ -23,16 +23,20 @@ test "a box and a line are drawn from the mark to the cursor" {
   expect field == expected
 }
 
-test "damage is swept over a fence, and only grass removes it" {
+test "damage is swept over a fence" {
   field = after_keys(plan_of([]), "dfhbll7").app.plan.field
   expect [49, 50, 51].map(x => field.at(x, 30)) == [:grass(70), :fence, :grass(70)]
-  expect after_keys(plan_of([]), "dfg").app.plan == plan_of([])
 }
 
 test "no kind of turf is painted over a fence or a path" {
   (ground, obstacle) = each(("f", Square.fence), ("p", Square.path))
-  (key, turf) = each(("0", Square.grass(0)), ("w", Square.grass(100)), ("n", Square.new_turf))
-  field = after_keys(plan_of([]), "d{ground}hbll{key}").app.plan.field
+  (key, turf) = each(
+    ("g", Square.grass(0)),
+    ("0", Square.grass(0)),
+    ("w", Square.grass(100)),
+    ("n", Square.new_turf),
+  )
+  field = after_keys(plan_of([]), "d{ground}hbll5bhh{key}").app.plan.field
   expect [49, 50, 51].map(x => field.at(x, 30)) == [turf, obstacle, turf]
 }
 

@@ -147,14 +147,14 @@ fn moving_keys(edit app: App) {
 }
 
 fn drawing_keys(edit app: App) {
-  if ui.is_pressed(:char('f')) { app.paint(:ground(:fence)) }
-  if ui.is_pressed(:char('p')) { app.paint(:ground(:path)) }
-  if ui.is_pressed(:char('g')) { app.paint(:ground(:grass(0))) }
-  if ui.is_pressed(:char('w')) { app.paint(:condition(:grass(100))) }
-  if ui.is_pressed(:char('n')) { app.paint(:condition(:new_turf)) }
+  if ui.is_pressed(:char('f')) { app.paint(:fence) }
+  if ui.is_pressed(:char('p')) { app.paint(:path) }
+  if ui.is_pressed(:char('g')) { app.paint(:grass(0)) }
+  if ui.is_pressed(:char('w')) { app.paint(:grass(100)) }
+  if ui.is_pressed(:char('n')) { app.paint(:new_turf) }
   if ui.is_pressed(:char('u'), help: "undo") { app.undo() }
   for digit in 0..=9 {
-    if keys.is_digit_pressed(digit) { app.paint(:condition(:grass(10 * digit))) }
+    if keys.is_digit_pressed(digit) { app.paint(:grass(10 * digit)) }
   }
 
   if edit app.mode is :drawing(brush) {
