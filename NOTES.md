@@ -42,6 +42,7 @@
 - A new pitch or layout is offered a name that isn't in use. A name that's typed may repeat another.
 - A pitch may be carried anywhere, but only put down where it fits. A move that hasn't been put down isn't saved.
 - The patterns of wear and the starting rates are estimates. The club tunes the rates against a real bill.
+- In drawing, `x` turns the fences and paths under the cursor, line or box into unworn grass, and says how many square metres that was. If there are none, it says so, and there's nothing to save or undo. Either way the line or box ends.
 - Drawing wear on new turf says that it wasn't relaid after all, so it's no longer counted as paid for twice.
 - Turf that's drawn as worn out is on the bill even if no pitch covers it.
 - A suggestion moves one pitch by up to 5 m along each axis, and never turns it. Up to nine are listed, one for each pitch, and of two shifts that save as much the shorter, in a straight line, is offered. If they're as short, the one furthest north wins, and then the one furthest west. Each gives its pitch's number, as the sidebar counts them, and the first 20 columns of its name.

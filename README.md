@@ -15,7 +15,7 @@ If it ends with changes that it can't save, whether by quitting, a signal or a c
 
 ## A year with it
 1. `c` sets the size of the field, the two posts, the price of turf, how fast it wears and how many seasons the outlook covers.
-2. `d` draws fences, paths and last season's damage.
+2. `d` draws fences, paths and last season's damage. Damage and fresh grass are swept over fences and paths, and `x` takes out one that was drawn by mistake.
 3. `a` adds a pitch, with its bookings, pattern of wear and safety margin. The arrows move it, `t` turns it and Enter puts it down.
 4. `n` copies the layout, so that you can try another, and `s` suggests shifts. `f` fixes a pitch that can't move every year, or frees it. When a team's times change, edit its pitch with `e`, and `b` carries them to the other layouts.
 5. `o` gives the outlook, and Enter there makes this season's shifts.
@@ -76,7 +76,7 @@ Here and in the outlook, it's only tested that the shifts to choose from are all
 **Changing the plan**
 - Ending a season wears the field by the layout that's showing. Just the squares on its bill become new turf. Other grass keeps its wear, less the club's regrowth and rounded down, so none starts the next season worn out. Fences, paths, layouts, posts and rates stay as they were.
 - Changing or removing one layout leaves the ground and the other layouts alone. Only `b` changes the other layouts' pitches.
-- Drawing damage, fresh grass or new turf leaves every fence and path as it was.
+- Drawing damage, fresh grass or new turf leaves every fence and path as it was, and `x` leaves all turf as it was. Which squares they do change, and the area that `x` gives, are only tested.
 - A resized field keeps every square that's still inside it.
 
 **Carrying bookings**

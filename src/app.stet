@@ -273,6 +273,21 @@ pub fn App.paint(edit self, square: Square) {
   @commit(changed)
 }
 
+pub fn App.remove_obstacles(edit self) {
+  :drawing(brush) = @mode else return
+  var changed = @plan, field = @plan.field
+  count = brush.remove_obstacles(edit field)
+  changed.set_field(field) catch _ { panic("more grass suits every layout") }
+  @notice = if count == 0 {
+    :warning("There's no fence or path there.")
+  } else {
+    :news("Removed {count.with_commas()} m² of fence or path. Press u to undo.")
+  }
+
+  @mode = :drawing(Brush { cursor: brush.cursor })
+  @commit(changed)
+}
+
 pub fn App.suggest_shifts(edit self) { @mode = :choosing_shift(shifts.suggest(@plan)) }
 
 pub fn App.accept(edit self, suggestion: Suggestion) {

@@ -61,3 +61,22 @@ pub fn Brush.paint(self, edit field: Field, square: Square) {
     }
   }
 }
+
+// Turns fences and paths into unworn grass, and returns how many squares that was.
+pub fn Brush.remove_obstacles(self, edit field: Field) -> Int {
+  claim field.has_turf_of(old field)
+
+  var count = 0
+  for area in @stroke() {
+    for y in area.top..area.bottom {
+      for x in area.left..area.right {
+        if not field.at(x, y).is_turf() {
+          field.set(x, y, :grass(0))
+          count += 1
+        }
+      }
+    }
+  }
+
+  count
+}

@@ -1,6 +1,6 @@
 import ./geometry { Metres }
 import ./samples { example_club, junior, plan_of }
-import ./screens { after_keys, clear, escape }
+import ./screens { after_keys, clear, club_after, escape }
 
 test "a line joins its ends with no gap" (x0: Metres, y0: Metres, x1: Metres, y1: Metres) {
   (from, to) = (Point { x: x0, y: y0 }, Point { x: x1, y: y1 })
@@ -79,4 +79,34 @@ test "clearing damage leaves the path, so a pitch still can't cross it" {
   cleared = after_keys(example_club(), "{damage}{box_down}g{escape}L\r")
   expect cleared.app.plan.bill().cost == 5_737.50 and path_area(cleared.app.plan.field) == 240
   expect cleared.screen.contains("First XI or its margin would cross a path")
+}
+
+test "x takes out the path but not the damage, as one step to undo" {
+  damage = "{to_the_path}{box_down}w{and_back}"
+  removed = after_keys(example_club(), "{damage}{box_down}x")
+  expect removed.screen.contains("Removed 240 m²") and path_area(removed.app.plan.field) == 0
+  expect removed.screen.contains("Turf bill 19,237.50")
+
+  again = "{damage}{box_down}x{and_back}{box_down}x"
+  expect after_keys(example_club(), again).screen.contains("There's no fence or path there.")
+  expect club_after(again) == removed.app.plan and club_after("{again}u") == club_after(damage)
+}
+
+test "x clears just what's under the cursor, the line or the box" {
+  // The cursor ends on the top left of 3 by 2 m of fence, whose last column is path.
+  drawn = "dblljf kphh"
+  (stroke, cleared): (Str, List<(Int, Int)>) = each(
+    ("", [(50, 30)]),
+    ("h lll", [(50, 30), (51, 30), (52, 30)]),
+    ("l lj", [(51, 30), (52, 31)]),
+    ("lbLJ", [(51, 30), (52, 30), (51, 31), (52, 31)]),
+  )
+  var expected = after_keys(plan_of([]), drawn).app.plan.field
+  for (x, y) in cleared { expected.set(x, y, :grass(0)) }
+  outcome = after_keys(plan_of([]), "{drawn}{stroke}x")
+  expect outcome.app.plan.field == expected and outcome.screen.contains("Removed {cleared.size} m²")
+}
+
+test "with no fence or path there, x isn't a change" {
+  expect not after_keys(plan_of([junior(40, 20)]), "dx").app.has_changed
 }

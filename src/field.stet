@@ -92,6 +92,15 @@ pub spec fn Field.has_obstacles_of(self, other: Field) -> Bool {
   }
 }
 
+// Whether all the turf of `other` is still there, and just as worn.
+pub spec fn Field.has_turf_of(self, other: Field) -> Bool {
+  @width == other.width and @height == other.height and every y in 0..@height {
+    every x in 0..@width {
+      not other.rows[y].value[x].is_turf() or @rows[y].value[x] == other.rows[y].value[x]
+    }
+  }
+}
+
 pub fn Field.obstacle_in(self, area: Rect) -> Obstacle? {
   claim (result is none) == @is_all_turf(area)
 

@@ -205,6 +205,7 @@ test "every kind of change is saved before a hand can press the next key" with s
     "n]x",
     "n[X",
     "dw",
+    "dLfLpx",
     "c0\r",
     "Ey",
     "Eys1",

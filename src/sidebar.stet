@@ -59,6 +59,7 @@ const paint_keys = """
   0-9  0 to 90% worn
   w    worn out
   n    new last summer
+  x    remove fence or path
   """
 
 pub fn show_brush(brush: Brush, field: Field) {

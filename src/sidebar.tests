@@ -25,3 +25,7 @@ test "the square under the brush is described as it was painted" {
   screen = after_keys(plan_of([]), "dL{key}").screen
   expect screen.contains("60 m east, 30 m south") and screen.contains(description)
 }
+
+test "at 80 by 24 the last of the drawing's keys is listed in full" {
+  expect after_keys(plan_of([]), each("d", "dx", "db")).screen.contains("x    remove fence or path")
+}

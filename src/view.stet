@@ -152,6 +152,7 @@ fn drawing_keys(edit app: App) {
   if ui.is_pressed(:char('g')) { app.paint(:grass(0)) }
   if ui.is_pressed(:char('w')) { app.paint(:grass(100)) }
   if ui.is_pressed(:char('n')) { app.paint(:new_turf) }
+  if ui.is_pressed(:char('x')) { app.remove_obstacles() }
   if ui.is_pressed(:char('u'), help: "undo") { app.undo() }
   for digit in 0..=9 {
     if keys.is_digit_pressed(digit) { app.paint(:grass(10 * digit)) }
