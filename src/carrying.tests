@@ -150,3 +150,11 @@ test "the help lists b, and all of it fits at 80 by 24" {
   expect screen.contains("b       give its bookings to pitches")
   expect screen.contains("a       add a pitch") and screen.contains("replaced at 100% worn.")
 }
+
+test "b doesn't rebook a pitch that was added to another layout under the offered name" {
+  outcome = after_keys(example_club(), "na5\tMon 17-18\r\r[a4\tFri 18-20\r\rb")
+  added = outcome.app.plan.layouts.map(layout => layout.pitches[4])
+  expect added.map(pitch => pitch.name) == ["Pitch 6", "Pitch 5"]
+  expect added[1].bookings == booking.parse_list("Mon 17-18")
+  expect outcome.screen.contains("No other layout has a pitch named Pitch 6.")
+}
