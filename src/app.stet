@@ -197,6 +197,11 @@ pub fn App.put_down(edit self) {
 }
 
 pub fn App.start_pitch(edit self, format: Format) {
+  // Pitches that share a name are taken for one team's, so the offer is no pitch's in any layout.
+  claim @mode is :editing_pitch(form) and every layout in @plan.layouts {
+    every pitch in layout.pitches { pitch.name != form.name }
+  }
+
   name = unused_name("Pitch", @plan.pitches().map(pitch => pitch.name))
   @mode = :editing_pitch(PitchForm.new(@plan.pitches().size, Pitch.new(name, format)))
 }
