@@ -39,7 +39,7 @@
 - `b` counts the layouts that changed. If no other layout has the name, or all that do have these bookings, it says which, and there's nothing to save or undo. The same bookings in another order count as the same, and keep their order.
 - If `b` would leave two pitches too close while both are booked, no layout changes. The refusal names the first such layout, the two pitches and the booking.
 - A new pitch starts at the first place where it fits, row by row from the north-west, and is only turned if it has to be. That may be on a pitch that's booked at other times.
-- A new pitch or layout is offered a name that isn't in use. A name that's typed may repeat another.
+- A new layout is offered a name that isn't in use, and a new pitch one that no pitch in any layout has. Its number is one more than the count of pitches in the layout that's showing, or the next above that which is free. A name that's typed may repeat another.
 - A pitch may be carried anywhere, but only put down where it fits. A move that hasn't been put down isn't saved.
 - The patterns of wear and the starting rates are estimates. The club tunes the rates against a real bill.
 - In drawing, `x` turns the fences and paths under the cursor, line or box into unworn grass, and says how many square metres that was. If there are none, it says so, and there's nothing to save or undo. Either way the line or box ends.

@@ -77,6 +77,7 @@ Here and in the outlook, it's only tested that the shifts to choose from are all
 - Ending a season wears the field by the layout that's showing. Just the squares on its bill become new turf. Other grass keeps its wear, less the club's regrowth and rounded down, so none starts the next season worn out. Fences, paths, layouts, posts and rates stay as they were.
 - Changing or removing one layout leaves the ground and the other layouts alone. Only `b` changes the other layouts' pitches.
 - Drawing damage, fresh grass or new turf leaves every fence and path as it was, and `x` leaves all turf as it was. Which squares they do change, and the area that `x` gives, are only tested.
+- A new pitch is offered a name that no pitch in any layout has. Which number it gets is only tested.
 - A resized field keeps every square that's still inside it.
 
 **Carrying bookings**

@@ -202,7 +202,8 @@ pub fn App.start_pitch(edit self, format: Format) {
     every pitch in layout.pitches { pitch.name != form.name }
   }
 
-  name = unused_name("Pitch", @plan.pitches().map(pitch => pitch.name))
+  taken = @plan.layouts.flat_map(layout => layout.pitches.map(pitch => pitch.name))
+  name = unused_name("Pitch", @plan.pitches().size, taken)
   @mode = :editing_pitch(PitchForm.new(@plan.pitches().size, Pitch.new(name, format)))
 }
 

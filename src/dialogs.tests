@@ -74,6 +74,22 @@ test "a new pitch isn't given the name of one that's still there" {
   expect pitches.map(pitch => pitch.name) == ["Pitch 2", "Pitch 3"]
 }
 
+test "a new pitch's number follows this layout's count, and skips those that any layout has" {
+  (keys, offered) = each(
+    ("n", "Pitch 5"),
+    ("nxx", "Pitch 3"),
+    ("na5\r\ra5\r\r[", "Pitch 7"),
+    ("na5{clear}Pitch 6\r\r[", "Pitch 5"),
+  )
+  expect after_keys(example_club(), "{keys}a5").app.mode is :editing_pitch(form)
+    and form.name == offered
+}
+
+test "a name that's typed may be one that another layout has" {
+  layouts = after_keys(plan_of([]), "na5\r\r[a5{clear}Pitch 1\r\r").app.plan.layouts
+  expect layouts.map(layout => layout.pitches[0].name) == ["Pitch 1", "Pitch 1"]
+}
+
 test "a new pitch starts inside a fence that's drawn along the edge of the field" {
   pitches = after_keys(plan_of([]), "dKKKHHHHH LLLLLLLLLLf{escape}a5\r\r").app.plan.pitches()
   expect pitches.map(pitch => (pitch.x, pitch.y)) == [(3, 4)]

@@ -9,11 +9,11 @@ fn is_readable(text: Str) -> Bool {
   not text.is_blank() and not text.chars.any(char => char.is_unsafe_to_print())
 }
 
-// Numbers one more of something, as in "Pitch 3".
-pub fn unused_name(noun: Str, taken: [Name]) -> Name {
+// Numbers one more of something, as in "Pitch 3" after two, or takes the next number that's free.
+pub fn unused_name(noun: Str, count: Size, taken: [Name]) -> Name {
   claim not taken.has(result)
 
-  var number = taken.size + 1
+  var number = count + 1
   loop {
     // allow(slow-guard): the name is a few letters long.
     name: Name = "{noun} {number}"

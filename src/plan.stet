@@ -324,7 +324,7 @@ pub fn Plan.switch_layout(edit self, step: Int) {
 pub fn Plan.copy_layout(edit self) {
   claim @layouts[..@current] == old @layouts and @pitches() == (old self).pitches()
 
-  name = unused_name("Layout", @layouts.map(layout => layout.name))
+  name = unused_name("Layout", @layouts.size, @layouts.map(layout => layout.name))
   @layouts.push(Layout { name, pitches: @pitches() })
   @current = @layouts.size - 1
 }
