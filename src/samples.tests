@@ -3,7 +3,7 @@ import ./booking
 import ./field { Field }
 import ./geometry { Metres }
 import ./pitch { Pitch }
-import ./plan { Plan }
+import ./plan { Plan, Season }
 import ./plan_json
 import ./tape { Posts }
 
@@ -26,4 +26,9 @@ pub fn plan_of(pitches: [Pitch]) -> Plan {
 // The plan as it would open if its file had these posts, wherever the pitches are.
 pub fn with_posts(plan: Plan, posts: Posts) -> Plan {
   Plan.restore(plan.season, plan.field, plan.layouts, plan.current, plan.rates, posts)
+}
+
+// The plan as it would open if its file had this season.
+pub fn in_season(plan: Plan, season: Season) -> Plan {
+  Plan.restore(season, plan.field, plan.layouts, plan.current, plan.rates, plan.posts)
 }
