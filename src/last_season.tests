@@ -1,7 +1,10 @@
 // A plan whose season has been edited to be near the largest number.
 import server/scenarios { CommandResult, run_command, write_file }
+import ./field { Field }
 import ./main
+import ./plan { Plan }
 import ./plan_json
+import ./rates { max_seasons }
 import ./samples { example_club, in_season }
 import ./screens { after_keys }
 
@@ -31,4 +34,15 @@ test "on the screen, going past the last season is refused and changes nothing" 
   outcome = after_keys(plan, keys)
   expect outcome.screen.contains(reason) and outcome.app.mode is :browsing
   expect outcome.app.plan == plan and not outcome.app.has_changed
+}
+
+test "near the last season, every page opens that fits, and no key panics" {
+  run_as_written()
+  (seasons_left, length) = (each(1..=max_seasons + 1), each(1..=max_seasons))
+  var plan = in_season(Plan.new(Field.new(2, 2)), last - (seasons_left - 1))
+  plan.rates.outlook_seasons = length
+
+  expect (after_keys(plan, "o").app.mode is :reading_outlook(_)) == (length <= seasons_left)
+  expect after_keys(plan, "p").screen.contains("season {plan.season}")
+  expect after_keys(plan, "Eyo\r".repeat(seasons_left)).app.plan.season == last
 }
