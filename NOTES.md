@@ -53,7 +53,7 @@
 - A pitch that was saved with a post in its way stays there in the outlook, unless a shift both clears the post and lowers the bill.
 - Each course marks its dearest season, the earliest on a tie. `--outlook` marks the lowest total in each column as cheapest, all of them on a tie.
 - Enter on the outlook makes this season's shifts as one step to undo. It closes the page even if there are none.
-- Given `--print` and `--outlook`, in either order, the report comes first.
+- Given `--print` and `--outlook`, in either order, the report comes first. If the outlook is refused, neither is printed.
 - Ending a season counts the layout that's showing as the one that was played. Damage is carried over in whole percents, rounded down.
 - Amounts have no currency sign. The price of a square includes laying it.
 - A corner is marked `*` if its tapes are within 15 degrees of being in line, or within 30 if one of them is under 2 m.

@@ -40,6 +40,8 @@ It plays the layout that's showing for five seasons, or any number from 1 to 10,
 
 On the example club, they cost 61,337.50 and 41,812.50. Shifting looks only one season ahead at a time, so it may cost more overall.
 
+The last season is 9223372036854775807. It can't be ended, and an outlook that would go past it is refused, in which case `--outlook` exits with 1. Such a plan still opens and prints.
+
 The example's page opens at once. On the largest field, of 1,000 by 1,000 m with 234 pitches, it takes about 3 seconds for five seasons and 6 for ten, and the screen waits meanwhile. `--outlook` takes that long for each layout.
 
 ## How the bill is estimated
@@ -70,11 +72,12 @@ Here and in the outlook, it's only tested that the shifts to choose from are all
 - Each course has the club's number of seasons, starting from the plan as it stands. Each season's bill is the right one for where the pitches then are, and the next season starts from what ending that one leaves.
 - Staying put moves nothing. In shifting, each pitch in turn, by its number, makes its best shift, or none if no shift lowers the bill, and nothing else changes.
 - Each of those shifts could be put down by hand when its turn comes. A pitch that was saved with a post in its way may stay there.
+- It's refused if it would go past the last season, and for no other reason.
 - A fixed pitch is just as it was in every season.
 - A course's total is the sum of its bills, and the dearest season is the earliest that costs the most.
 
 **Changing the plan**
-- Ending a season wears the field by the layout that's showing. Just the squares on its bill become new turf. Other grass keeps its wear, less the club's regrowth and rounded down, so none starts the next season worn out. Fences, paths, layouts, posts and rates stay as they were.
+- Ending a season wears the field by the layout that's showing. Just the squares on its bill become new turf. Other grass keeps its wear, less the club's regrowth and rounded down, so none starts the next season worn out. Fences, paths, layouts, posts and rates stay as they were. Only the last season can't be ended, and trying changes nothing.
 - Changing or removing one layout leaves the ground and the other layouts alone. Only `b` changes the other layouts' pitches.
 - Drawing damage, fresh grass or new turf leaves every fence and path as it was, and `x` leaves all turf as it was. Which squares they do change, and the area that `x` gives, are only tested.
 - A new pitch is offered a name that no pitch in any layout has. Which number it gets is only tested.

@@ -327,14 +327,20 @@ pub fn App.follow_outlook(edit self) {
 
 pub fn App.end_season(edit self) {
   var changed = @plan
-  changed.end_season()
   @mode = :browsing
+  changed.end_season() catch _ {
+    return @warn("Season {@plan.season} is the last, so it can't be ended.")
+  }
+
   @commit(changed)
   @notice = :news("Season {@plan.season} has begun. Press s to look for shifts.")
 }
 
 pub fn App.read(edit self, page: Str) { @mode = :reading(lines_of(page)) }
 
-pub fn App.read_outlook(edit self) { @mode = :reading_outlook(lines_of(outlook_page.text(@plan))) }
+pub fn App.read_outlook(edit self) {
+  page = outlook_page.text(@plan) catch refusal { return @warn(refusal.message()) }
+  @mode = :reading_outlook(lines_of(page))
+}
 
 fn lines_of(page: Str) -> Frozen<List<Text>> { Frozen.of(page.lines().map(line => "{line}")) }

@@ -184,7 +184,14 @@ fn print_pages(file: PlanFile, path: Path, options: Options) -> u8 {
   plan = file.plan else return io.report(1, "pitch-planner: {io.error(path, :missing)}")
   var pages = List<Text>()
   if options.print { pages.push(report.text(plan)) }
-  if options.outlook { pages.push(outlook_page.for_all_layouts(plan)) }
+  if options.outlook {
+    page = outlook_page.for_all_layouts(plan) catch refusal {
+      return io.report(1, "pitch-planner: {system.unquoted_line(refusal.message())}")
+    }
+
+    pages.push(page)
+  }
+
   Console.print(pages.join("\n").trim_end())
   0
 }

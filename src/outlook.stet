@@ -1,6 +1,6 @@
 // What the coming seasons will cost, at today's price, rates and bookings.
 import ./bill { Bill }
-import ./plan { Plan, Season }
+import ./plan { Plan, Season, last_season }
 import ./rates { Money }
 import ./shifts { Round, Shift }
 import ./summer
@@ -31,15 +31,30 @@ spec fn Year.follows(self, course: Course) -> Bool {
     }
 }
 
+pub data TooLong {}
+
+pub fn TooLong.message(self) -> Text { "The outlook would go past the last season, {last_season}." }
+
 // Plays the layout that's showing, on a copy of the plan.
 pub fn play(plan: Plan, course: Course) -> List<Year> {
-  claim result.size == plan.rates.outlook_seasons and result[0].start == plan
-  claim every index, year in result { year.follows(course) and year.season == plan.season + index }
-  claim every index in 1..result.size {
-    result[index].start == next_season(result[index - 1].played)
+  claim succeeds == (plan.season + plan.rates.outlook_seasons - 1 <= last_season)
+  claim if succeeds {
+    result.size == plan.rates.outlook_seasons and result[0].start == plan
   }
 
-  claim every year in result { shifts.keeps_fixed(plan.pitches(), year.played.pitches()) }
+  claim if succeeds {
+    every index, year in result { year.follows(course) and year.season == plan.season + index }
+  }
+
+  claim if succeeds {
+    every index in 1..result.size { result[index].start == next_season(result[index - 1].played) }
+  }
+
+  claim if succeeds {
+    every year in result { shifts.keeps_fixed(plan.pitches(), year.played.pitches()) }
+  }
+
+  if plan.rates.outlook_seasons - 1 > last_season - plan.season { fail TooLong {} }
 
   var years = List<Year>(), ahead = copy plan
   for index in 0..plan.rates.outlook_seasons {
@@ -65,12 +80,14 @@ fn play_season(edit plan: Plan, course: Course) -> Year {
 }
 
 fn next_season(take plan: Plan) -> Plan {
+  proved require plan.season < last_season
+
   spec ended = old plan
   claim summer.is_repair_of(result.field, ended.field, ended.pitches(), ended.rates)
   claim (result.season, result.layouts, result.current, result.rates, result.posts)
     == (ended.season + 1, ended.layouts, ended.current, ended.rates, ended.posts)
 
-  plan.end_season()
+  plan.end_season() catch _ { panic("an outlook stops at the last season") }
   plan
 }
 

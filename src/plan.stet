@@ -11,7 +11,11 @@ import ./tape { Post, PostName, Posts }
 
 pub data Layout { name: Name, pitches: List<Pitch> }
 
+pub const last_season = Int.max_value()
+
 pub type Season = Int where it >= 1
+
+pub data NoSeasonLeft {}
 
 pub type Plan {
   pub readonly season: Season = 1,
@@ -369,11 +373,18 @@ pub fn Plan.set_posts(edit self, posts: Posts) {
 
 // Moves on a year, as if the current layout had been played.
 pub fn Plan.end_season(edit self) {
-  claim summer.is_repair_of(@field, old @field, (old @layouts)[old @current].pitches, old @rates)
-  claim @season == old @season + 1
+  claim succeeds == (old @season < last_season)
+  claim if succeeds {
+    summer.is_repair_of(@field, old @field, (old @layouts)[old @current].pitches, old @rates)
+      and @season == old @season + 1
+  } else {
+    self == old self
+  }
+
   claim @layouts == old @layouts and @current == old @current
   claim @rates == old @rates and @posts == old @posts
 
+  if @season == last_season { fail NoSeasonLeft {} }
   @field = summer.repair(@field, @pitches(), @rates)
   @season += 1
 }
