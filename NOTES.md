@@ -1,7 +1,7 @@
 # Notes
 
 ## Open questions
-- **What should `b` do if the bookings would put two games on the same grass in another layout?** The ticket doesn't say, and rule 1 forbids it. Here `b` is refused as a whole, like a fence that would cut into one layout, so that the layouts aren't left half done. It could instead change the layouts that have room, and name the rest.
+None.
 
 ## Rules that must always hold
 1. Two pitches that are booked at the same time never overlap.
@@ -24,6 +24,7 @@
 18. No shift is made by a key that was pressed after leaving its page.
 19. On quitting after a change, the whole plan is in its file or a rescue file, or is printed.
 20. Drawing damage or fresh grass never removes a fence or a path.
+21. `b` is refused as a whole if it would cause a clash in any layout.
 
 ## Other rules
 - Pitches, margins and the field are in whole metres, up to 1,000. Posts are placed to the centimetre, and may stand outside the field.
@@ -37,7 +38,7 @@
 - All layouts share the field, its damage, the posts and the rates. A fence, a path or a smaller field is refused if it would cut into any layout.
 - `b` gives the selected pitch's bookings, even if it has none, to every pitch of exactly that name in the other layouts, fixed or not. It never changes the layout that's showing, and does nothing while a pitch is being moved.
 - `b` counts the layouts that changed. If no other layout has the name, or all that do have these bookings, it says which, and there's nothing to save or undo. The same bookings in another order count as the same, and keep their order.
-- If `b` would leave two pitches too close while both are booked, no layout changes. The refusal names the first such layout, the two pitches and the booking.
+- For `b`, a clash is two pitches that would be too close while both are booked. The refusal names the first layout that would have one, the two pitches and the booking.
 - A new pitch starts at the first place where it fits, row by row from the north-west, and is only turned if it has to be. That may be on a pitch that's booked at other times.
 - A new layout is offered a name that isn't in use, and a new pitch one that no pitch in any layout has. Its number is one more than the count of pitches in the layout that's showing, or the next above that which is free. A name that's typed may repeat another.
 - A pitch may be carried anywhere, but only put down where it fits. A move that hasn't been put down isn't saved.
