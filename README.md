@@ -100,7 +100,7 @@ Here and in the outlook, it's only tested that the shifts to choose from are all
 - A file that can't be read as a plan isn't opened, so it's never saved over.
 - A save only replaces what this run has read or tried to write, and a write that fails is never taken for a save. That a save goes through, and what the disk does with it, are only tested.
 - Switching layouts doesn't count as a change to the plan. That a plan with no changes isn't written again is only tested.
-- The last step of a run that has made a change saves the plan, and reads the file again to see that it holds what was last saved. If either fails, the plan is rescued or printed. That every change is noted, and that every way of ending takes that step, are only tested.
+- The last step of a run that has made a change saves the plan, and reads the file again to see that it holds what this run last read or wrote. If either fails, the plan is rescued or printed. That every change is noted, and that every way of ending takes that step, are only tested.
 - A rescue writes the whole plan, and never to a name that's taken. That it takes the lowest free number, and that what's printed if it fails is the whole plan, are only tested.
 
 Stet's library does the writing. It follows a name that's a link, and goes by way of a hidden file, `.NAME.….saving~`, which a crash may leave behind. It may miss a change that another program makes at the very moment of a save. Nothing holds the program to its own files as it runs: package.stet allows `anything`, because a limit there can't name a file beside an argument.
