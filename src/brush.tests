@@ -1,3 +1,4 @@
+import ./bill { Bill }
 import ./geometry { Metres }
 import ./samples { example_club, junior, plan_of }
 import ./screens { after_keys, clear, club_after, escape }
@@ -109,4 +110,30 @@ test "x clears just what's under the cursor, the line or the box" {
 
 test "with no fence or path there, x isn't a change" {
   expect not after_keys(plan_of([junior(40, 20)]), "dx").app.has_changed
+}
+
+test "fresh grass over new turf is no longer paid for twice, until that's undone" {
+  ended = club_after("Ey")
+  expect ended.bill() == Bill { squares: 1_281, repeat_squares: 459, cost: 16_012.50 }
+
+  // This boxes 0 to 20 m east, down the whole field.
+  sweep = "dHHHHHHHHHKKKKKKbLLJJJJJJJJJJJJ0"
+  expect after_keys(ended, sweep).app.plan.bill()
+    == Bill { squares: 1_162, repeat_squares: 279, cost: 14_525.00 }
+  expect after_keys(ended, "{sweep}u").app.plan == ended
+}
+
+test "a pitch can go where a path was taken out, and the path then can't be drawn again" {
+  move = "{to_the_path}{box_down}x{escape}L\r"
+  moved = club_after(move)
+  expect (moved.pitches()[0].x, moved.pitches()[0].y) == (16, 6) and moved.bill().cost == 5_250.00
+
+  redraw = "{move}{to_the_path}{box_down}p"
+  expect after_keys(example_club(), redraw).screen
+    .contains("As usual: First XI or its margin would cross a path.")
+
+  // The refusal leaves the box, so the first Esc only drops that.
+  undone = club_after("{redraw}{escape}{escape}uu")
+  expect undone == example_club() and path_area(undone.field) == 240
+  expect undone.pitches()[0].x == 6 and undone.bill().cost == 5_737.50
 }

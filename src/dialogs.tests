@@ -3,7 +3,7 @@ import ./field { Field }
 import ./pitch { Pitch }
 import ./plan { Plan }
 import ./samples { example_club, junior, plan_of }
-import ./screens { after_keys, clear, escape, right }
+import ./screens { after_keys, clear, club_after, escape, right }
 
 test "a new pitch is described, and then put down" {
   keys = "a5{clear}Cubs\tsat 9-10\t{right}\t{clear}40\t\t{clear}2\r"
@@ -117,4 +117,14 @@ test "a booking with a leading zero is in the night, and passes through the form
 test "8-10 is the morning" {
   app = after_keys(example_club(), book_under_10s("Sat 8-10")).app
   expect app.plan.pitches()[2].bookings == [Booking { day: :saturday, start: 480, end: 600 }]
+}
+
+test "a layout's name can't be blank, and loses the spaces around it" {
+  refused = after_keys(example_club(), "r{clear}\r")
+  expect refused.screen.contains("It needs a name that can be printed.")
+  expect refused.app.mode is :renaming_layout(_)
+
+  rename = "r{clear}\r  Winter \r"
+  expect club_after(rename).layout().name == "Winter"
+  expect club_after("{rename}u").layout().name == "As usual"
 }

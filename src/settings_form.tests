@@ -1,5 +1,5 @@
-import ./samples { junior, plan_of }
-import ./screens { after_keys, clear }
+import ./samples { example_club, junior, plan_of }
+import ./screens { after_keys, clear, club_after }
 
 test "each setting goes to its place in the plan" {
   typed = ["120", "50", "-1.5, 0", "80,62.25", "9.9", "26", "90", "25", "10"]
@@ -43,4 +43,14 @@ test "a setting that's refused changes nothing" {
   plan = plan_of([junior(3, 3)])
   outcome = after_keys(plan, "c{"\t".repeat(position)}{clear}{typed}\r")
   expect outcome.screen.contains(message) and outcome.app.plan == plan
+}
+
+test "all that's set in one visit is one step to undo" {
+  visit = "c{clear}200\t\t\t\t{clear}15\t{clear}20\r"
+  plan = club_after(visit)
+  expect plan.field.width == 200 and plan.bill().cost == 1_170.00 and plan.bill().squares == 78
+
+  undone = after_keys(example_club(), "{visit}u").screen
+  expect undone.contains("Field 180 x 120 m") and undone.contains("Turf bill 5,737.50")
+  expect after_keys(example_club(), "{visit}uu").screen.contains("There's nothing to undo.")
 }

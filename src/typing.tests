@@ -1,9 +1,10 @@
 // These tests type at the real main while a slow disk keeps it busy.
 import server/scenarios { HostProcess, read_file, set_disk_fault, start_command, wait, write_file }
 import ./main
+import ./pitch { Pitch }
 import ./plan { Plan }
 import ./plan_json
-import ./samples { junior, plan_of }
+import ./samples { example_club, junior, plan_of }
 import ./screens { after_keys, clear, down, escape, shift_right }
 
 // It has shifts to suggest.
@@ -126,5 +127,22 @@ test "a paste, an accent and a code that arrives in two parts all reach a form" 
   scenarios.run(main.main, autostart: false, () => {
     codes = ["r", clear, "\x1b[200~Ol", "d\x1b[201~", "é", "\x1b[1;", "5D", "!", "\r"]
     expect plan_after(codes, is_busy: each(false, true))?.layout().name == "!Oldé"
+  })
+}
+
+test "other codes for the arrows work, and neither a paste nor Alt-Backspace is a command"
+    with scenarios {
+  run_as_written()
+  scenarios.run(main.main, autostart: false, () => {
+    write_file("club.json", plan_json.encode(example_club()))
+    planner = start_command("club.json", has_terminal: true)
+    wait(1s)
+    paste = "\x1b[200~xxn\x1b[201~"
+    type_slowly(planner, ["\x1bOC", "\x1bOB", "\r", paste, "e", "\x1b\x7f", "\r", "q"])
+    expect planner.wait_for_exit(1s) == 0
+
+    plan = plan_json.decode(read_file("club.json") else "")
+    expect plan.layouts.size == 1 and plan.pitches().size == 4
+    expect plan.pitches()[0] is Pitch { name: "First", x: 7, y: 7, .. }
   })
 }

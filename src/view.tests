@@ -3,7 +3,7 @@ import ./geometry { Point }
 import ./outlook
 import ./pitch { Name, Pitch }
 import ./plan_json
-import ./samples { junior, plan_of }
+import ./samples { example_club, junior, plan_of }
 import ./screens { after_keys, clear, down, end, escape, right, shift_right, shift_tab, up }
 import ./shifts
 
@@ -87,6 +87,16 @@ test "any layout but the last one left can be removed, and a new one gets a free
   plan = after_keys(plan_of([]), "n[Xn").app.plan
   expect plan.layouts.map(layout => layout.name) == ["Layout 2", "Layout 3"]
   expect after_keys(plan, "XX").screen.contains("The only layout can't be removed.")
+}
+
+test "undo brings back a removed layout, and shows the layout that each change was made in" {
+  removed = after_keys(example_club(), "no\rX").screen
+  expect removed.contains("Layout 2 is removed. Press u to undo.")
+  expect removed.contains("As usual (1 of 1)")
+
+  (keys, bill) = each(("u", "Turf bill 5,012.50"), ("u[u", "Turf bill 5,737.50"))
+  undone = after_keys(example_club(), "no\rX{keys}").screen
+  expect undone.contains("Layout 2 (2 of 2)") and undone.contains(bill)
 }
 
 test "a path can't be drawn through a layout that isn't showing" {
