@@ -2,6 +2,8 @@
 import sockets { FakeSignals }
 import system { FakeDisk, FakeEnv, FakeLog, FakeStdin, FakeStdout }
 import unix { FakeTerminal }
+import ./outlook_page
+import ./report
 import ./samples { junior, plan_of }
 import ./screens { after_keys, clear, end, escape }
 
