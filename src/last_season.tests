@@ -1,9 +1,8 @@
 // A plan whose season has been edited to be near the largest number.
-import server/scenarios { CommandResult, run_command, write_file }
+import server/scenarios { CommandResult, run_command }
 import ./field { Field }
-import ./main
+import ./machine { on_machine, write_plan }
 import ./plan { Plan }
-import ./plan_json
 import ./rates { max_seasons }
 import ./samples { example_club, in_season }
 import ./screens { after_keys }
@@ -13,12 +12,12 @@ const refusal = "The outlook would go past the last season, 9223372036854775807.
 
 test "--outlook goes as far as the last season, and is refused past it" with scenarios {
   run_as_written()
-  scenarios.run(main.main, autostart: false, () => {
-    write_file("club.json", plan_json.encode(in_season(example_club(), last - 4)))
+  on_machine(() => {
+    write_plan(in_season(example_club(), last - 4))
     page = run_command("club.json --outlook").stdout
     expect page.contains("61,337.50") and page.contains("41,812.50")
 
-    write_file("club.json", plan_json.encode(in_season(example_club(), last - 3)))
+    write_plan(in_season(example_club(), last - 3))
     expect run_command("club.json --outlook{each("", " --print")}")
       == CommandResult { exit_code: 1, stderr: "pitch-planner: {refusal}\n" }
     expect run_command("club.json --print").stdout.contains("5,737.50")

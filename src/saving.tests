@@ -1,11 +1,12 @@
-// These tests run the real main on a simulated machine, where it can be killed and the power can
-// fail.
+// When the plan is saved, and what happens to work that can't be.
 import unix { SignalKind }
-import extra/tui
 import server/scenarios {
   HostProcess, power_loss, read_file, remove_file, start_command, wait, write_file,
 }
-import ./main
+import ./machine {
+  on_machine, open_planner, open_planner_on, open_two_planners, plan_on_disk, screen_of,
+  start_planner, start_planner_on, type_and_wait, type_each, write_plan, write_plan_by_hand,
+}
 import ./plan { Plan }
 import ./plan_json
 import ./rates { Money }
@@ -14,31 +15,16 @@ import ./screens { after_keys, clear, club_after, escape, set_seasons }
 
 fn plan_with_pitch_at(x: u8) -> Plan { plan_of([junior(x, 10, "Sat 10-16")]) }
 
-fn plan_on_disk() -> Plan? { plan_json.decode(try read_file("club.json")) }
-
 // What each layout costs, in the plan that's in this file.
 fn costs_in(name: Str) -> List<Money>? {
-  plan = plan_json.decode(try read_file(name))
+  plan = try plan_on_disk(name)
   plan.layouts.map(layout => plan.bill_for(layout.pitches).cost)
-}
-
-fn start_planner() -> HostProcess { start_command("club.json", has_terminal: true) }
-
-fn type_and_wait(planner: HostProcess, keys: Str, time: Duration = 1s) {
-  planner.type_text(keys)
-  wait(time)
-}
-
-fn screen_of(planner: HostProcess) -> Text {
-  var pane = tui.Pane.new(80, 24, 0)
-  _ = pane.push(planner.terminal_output())
-  pane.frame(0).text()
 }
 
 test "each change is saved within a second, to a new file or an old one" with scenarios {
   has_file = each(true, false)
-  scenarios.run(main.main, autostart: false, () => {
-    if has_file { write_file("club.json", plan_json.encode(plan_of([]))) }
+  on_machine(() => {
+    if has_file { write_plan(plan_of([])) }
     planner = start_planner()
 
     // It's saved even if a form, the report or the drawing is opened straight away.
@@ -56,15 +42,13 @@ test "each change is saved within a second, to a new file or an old one" with sc
 
 test "a signal saves the last change, but not a move that isn't put down" with scenarios {
   signal: SignalKind = each(:term, :hup, :int)
-  scenarios.run(main.main, autostart: false, () => {
-    write_file("club.json", plan_json.encode(plan_with_pitch_at(10)))
-    planner = start_planner()
-    wait(1s)
+  on_machine(() => {
+    planner = open_planner_on(plan_with_pitch_at(10))
 
     // The first try at saving is refused, so the change is still unsaved when the signal comes.
     write_file("club.json", "")
     type_and_wait(planner, "l\rL", 100ms)
-    write_file("club.json", plan_json.encode(plan_with_pitch_at(10)))
+    write_plan(plan_with_pitch_at(10))
     wait(100ms)
     expect plan_on_disk() == plan_with_pitch_at(10)
     planner.signal(signal)
@@ -73,8 +57,8 @@ test "a signal saves the last change, but not a move that isn't put down" with s
 }
 
 test "a crash or a power cut while saving leaves the old plan or the new one" with scenarios {
-  scenarios.run(main.main, autostart: false, () => {
-    write_file("club.json", plan_json.encode(plan_with_pitch_at(10)))
+  on_machine(() => {
+    write_plan(plan_with_pitch_at(10))
     exit_code = simulate(() => {
       planner = start_planner()
       planner.type_text("l\rq")
@@ -88,10 +72,9 @@ test "a crash or a power cut while saving leaves the old plan or the new one" wi
 }
 
 test "of two people with the same file open, the second to change it is refused" with scenarios {
-  scenarios.run(main.main, autostart: false, () => {
-    write_file("club.json", plan_json.encode(plan_with_pitch_at(10)))
-    (first, second) = (start_planner(), start_planner())
-    wait(1s)
+  on_machine(() => {
+    write_plan(plan_with_pitch_at(10))
+    (first, second) = open_two_planners()
     type_and_wait(first, "l\r")
     type_and_wait(second, "L\r")
     expect second.terminal_output().contains("Not saved")
@@ -105,39 +88,32 @@ test "of two people with the same file open, the second to change it is refused"
 
 test "a file that stops being a plan while it's open is left alone" with scenarios {
   contents = each("", "minutes of the meeting")
-  scenarios.run(main.main, autostart: false, () => {
-    planner = start_planner()
-    wait(1s)
+  on_machine(() => {
+    planner = open_planner()
     write_file("club.json", contents)
-    type_and_wait(planner, "a5\r\r")
-    type_and_wait(planner, "q")
+    type_each(planner, ["a5\r\r", "q"])
     expect planner.exit_code() == 1 and read_file("club.json") == contents
   })
 }
 
 test "a plan that's only looked at isn't written again" with scenarios {
-  scenarios.run(main.main, autostart: false, () => {
-    edited_by_hand = "  {plan_json.encode(plan_with_pitch_at(10))}\n"
-    write_file("club.json", edited_by_hand)
+  on_machine(() => {
+    edited_by_hand = write_plan_by_hand(plan_with_pitch_at(10))
     planner = start_planner()
-    type_and_wait(planner, "zp")
-    type_and_wait(planner, "qq")
+    type_each(planner, ["zp", "qq"])
     expect planner.exit_code() == 0 and read_file("club.json") == edited_by_hand
   })
 }
 
 test "\"Not saved\" doesn't hide a form's message, and goes once the plan is saved" with scenarios {
-  scenarios.run(main.main, autostart: false, () => {
-    original = plan_json.encode(plan_with_pitch_at(10))
-    write_file("club.json", original)
-    planner = start_planner()
-    wait(1s)
+  on_machine(() => {
+    planner = open_planner_on(plan_with_pitch_at(10))
     write_file("club.json", "someone else's")
     type_and_wait(planner, "l\re\t, Someday\r")
     expect screen_of(planner).contains("Not saved")
     expect screen_of(planner).contains("isn't a day")
 
-    write_file("club.json", original)
+    write_plan(plan_with_pitch_at(10))
     wait(1s)
     expect plan_on_disk() == plan_with_pitch_at(11) and not screen_of(planner).contains("Not saved")
   })
@@ -148,12 +124,10 @@ type Step = move_east | move_west | press_tab | change_the_file | put_the_file_b
 test "the screen says \"Not saved\" for just as long as a change isn't saved" with scenarios {
   run_as_written()  // The shorter tests above are the ones that are rerun with damaged input.
   steps = [each(Step.all), each(Step.all), each(Step.all)]
-  scenarios.run(main.main, autostart: false, () => {
+  on_machine(() => {
     var shown_x: u8 = 20, saved_x: u8 = 20, is_ours = true
     theirs = plan_with_pitch_at(50)
-    write_file("club.json", plan_json.encode(plan_with_pitch_at(saved_x)))
-    planner = start_planner()
-    wait(1s)
+    planner = open_planner_on(plan_with_pitch_at(saved_x))
     for step in steps {
       match step {
         :move_east => {
@@ -167,8 +141,7 @@ test "the screen says \"Not saved\" for just as long as a change isn't saved" wi
         :press_tab => type_and_wait(planner, "\t", 50ms)
         :change_the_file | :put_the_file_back => {
           is_ours = step is :put_the_file_back
-          written = if is_ours { plan_with_pitch_at(saved_x) } else { theirs }
-          write_file("club.json", plan_json.encode(written))
+          write_plan(if is_ours { plan_with_pitch_at(saved_x) } else { theirs })
           wait(1s)
         }
       }
@@ -181,9 +154,8 @@ test "the screen says \"Not saved\" for just as long as a change isn't saved" wi
 }
 
 test "a change isn't left unsaved while the program is suspended" with scenarios {
-  scenarios.run(main.main, autostart: false, () => {
-    write_file("club.json", plan_json.encode(plan_with_pitch_at(10)))
-    planner = start_planner()
+  on_machine(() => {
+    planner = start_planner_on(plan_with_pitch_at(10))
     type_and_wait(planner, "l\r", 200ms)
     planner.signal(:stop)  // as Ctrl-Z does on a real terminal
     wait(1m)
@@ -212,9 +184,8 @@ test "every kind of change is saved before a hand can press the next key" with s
     "Eyo\r",
     "xnu",
   )
-  scenarios.run(main.main, autostart: false, () => {
-    write_file("club.json", plan_json.encode(plan_with_pitch_at(10)))
-    planner = start_planner()
+  on_machine(() => {
+    planner = start_planner_on(plan_with_pitch_at(10))
     type_and_wait(planner, keys, 100ms)
     expect plan_on_disk() == after_keys(plan_with_pitch_at(10), keys).app.plan
     expect plan_on_disk() != plan_with_pitch_at(10)
@@ -223,11 +194,10 @@ test "every kind of change is saved before a hand can press the next key" with s
 
 test "the outlook saves nothing, and its setting and fixed pitches are kept" with scenarios {
   run_as_written()
-  scenarios.run(main.main, autostart: false, () => {
-    original = "  {plan_json.encode(example_club())}\n"
-    write_file("club.json", original)
+  on_machine(() => {
+    original = write_plan_by_hand(example_club())
     looker = start_planner()
-    for keys in ["o", escape, "q"] { type_and_wait(looker, keys) }
+    type_each(looker, ["o", escape, "q"])
     expect looker.exit_code() == 0 and read_file("club.json") == original
 
     type_and_wait(start_planner(), "f{set_seasons(1)}q")
@@ -240,13 +210,11 @@ test "the outlook saves nothing, and its setting and fixed pitches are kept" wit
 
 test "looking at another layout doesn't stop someone else from saving" with scenarios {
   run_as_written()  // The shorter tests above are the ones that are rerun with damaged input.
-  scenarios.run(main.main, autostart: false, () => {
-    write_file("club.json", plan_json.encode(example_club()))
-    type_and_wait(start_planner(), "nq")
+  on_machine(() => {
+    type_and_wait(start_planner_on(example_club()), "nq")
     before = read_file("club.json")
-    (first, second) = (start_planner(), start_planner())
-    wait(1s)
-    for key in ["]", "q"] { type_and_wait(first, key) }
+    (first, second) = open_two_planners()
+    type_each(first, ["]", "q"])
     expect first.exit_code() == 0 and read_file("club.json") == before
 
     type_and_wait(second, "s1")
@@ -260,17 +228,15 @@ test "no way of looking writes the file, or has anything to save at the end" wit
   run_as_written()
   keys = each("]", "[", "]]", "]\tz", "]pq", "]o", "]o\r", "]s", "]e\r", "]c\r", "]r\r", "]l", "]u")
   (is_shared, is_quit) = (each(false, true), each(false, true))
-  scenarios.run(main.main, autostart: false, () => {
-    var contents = "  {plan_json.encode(three_layouts())}\n"
-    write_file("club.json", contents)
-    planner = start_planner()
-    wait(1s)
+  on_machine(() => {
+    var contents = write_plan_by_hand(three_layouts())
+    planner = open_planner()
     if is_shared {
       contents = plan_json.encode(plan_with_pitch_at(50))
       write_file("club.json", contents)
     }
 
-    for typed in [keys, escape] { type_and_wait(planner, typed) }
+    type_each(planner, [keys, escape])
     expect not screen_of(planner).contains("Not saved")
     type_and_wait(planner, if is_quit { "q" } else { "\x03" })
     expect planner.exit_code() == (if is_quit { 0 } else { 130 })
@@ -280,10 +246,9 @@ test "no way of looking writes the file, or has anything to save at the end" wit
 
 test "the layout that's showing is saved along with the next change" with scenarios {
   run_as_written()
-  scenarios.run(main.main, autostart: false, () => {
-    write_file("club.json", plan_json.encode(three_layouts()))
-    planner = start_planner()
-    for keys in ["[", "dw"] { type_and_wait(planner, keys) }
+  on_machine(() => {
+    planner = start_planner_on(three_layouts())
+    type_each(planner, ["[", "dw"])
     expect plan_on_disk() == after_keys(three_layouts(), "[dw").app.plan
     expect plan_on_disk()?.current == 1
   })
@@ -292,13 +257,12 @@ test "the layout that's showing is saved along with the next change" with scenar
 test "work that can't be saved goes in a new file beside the first" with scenarios {
   run_as_written()
   is_quit = each(false, true)
-  scenarios.run(main.main, autostart: false, () => {
-    write_file("club.json", plan_json.encode(example_club()))
+  on_machine(() => {
+    write_plan(example_club())
     write_file("club.json.unsaved-1", "last week's")
-    (first, second) = (start_planner(), start_planner())
-    wait(1s)
+    (first, second) = open_two_planners()
     type_and_wait(first, "nq")
-    for keys in ["s1", escape] { type_and_wait(second, keys) }
+    type_each(second, ["s1", escape])
     if is_quit { second.type_text("q") } else { second.signal(:hup) }
     expect second.wait_for_exit(1s) is not none
 
@@ -335,10 +299,8 @@ test "however it ends, unsaved work takes the first free name, and no other" wit
     :end_of_input,
   )
   (taken, free): (List<Int>, Int) = each(([], 1), ([2], 1), ([1, 3], 2), ([1, 2, 3], 4))
-  scenarios.run(main.main, autostart: false, () => {
-    write_file("club.json", plan_json.encode(plan_with_pitch_at(10)))
-    planner = start_planner()
-    wait(1s)
+  on_machine(() => {
+    planner = open_planner_on(plan_with_pitch_at(10))
     write_file("club.json", "someone else's")
     for number in taken { write_file("club.json.unsaved-{number}", "") }
     type_and_wait(planner, "l\r")
@@ -370,9 +332,8 @@ test "a saved change is rescued if the file is then deleted, cut or replaced" wi
     (some(example), "has changed"),
   )
   ending: Ending = each(:keys("q"), :keys("\x03"), :signal(:term), :signal(:hup), :end_of_input)
-  scenarios.run(main.main, autostart: false, () => {
-    write_file("club.json", example)
-    planner = start_planner()
+  on_machine(() => {
+    planner = start_planner_on(example_club())
     type_and_wait(planner, "n")
     replace_file(contents)
     end_by(planner, ending)
@@ -387,9 +348,8 @@ test "a saved change is rescued if the file is then deleted, cut or replaced" wi
 test "\"Not saved\" says whether the file is missing or has changed" with scenarios {
   run_as_written()
   (contents, reason): (Text?, Str) = each((none, "is missing"), (some(""), "has changed"))
-  scenarios.run(main.main, autostart: false, () => {
-    planner = start_planner()
-    wait(1s)
+  on_machine(() => {
+    planner = open_planner()
     replace_file(contents)
     type_and_wait(planner, "n")
     expect screen_of(planner)
@@ -401,10 +361,10 @@ test "\"Not saved\" says whether the file is missing or has changed" with scenar
 test "a run that changed nothing writes nothing, even if its file has gone" with scenarios {
   run_as_written()
   has_file = each(true, false)
-  scenarios.run(main.main, autostart: false, () => {
-    if has_file { write_file("club.json", plan_json.encode(example_club())) }
+  on_machine(() => {
+    if has_file { write_plan(example_club()) }
     planner = start_planner()
-    for keys in ["\to", escape] { type_and_wait(planner, keys) }
+    type_each(planner, ["\to", escape])
     remove_file("club.json")
     type_and_wait(planner, "q")
     expect planner.exit_code() == 0
@@ -420,10 +380,8 @@ test "after any change, quitting leaves the whole plan in its file or a rescue f
   set_time_limit(120s)
   happenings = [each(Happening.all), each(Happening.all), each(Happening.all)]
   start = plan_with_pitch_at(10)
-  scenarios.run(main.main, autostart: false, () => {
-    write_file("club.json", plan_json.encode(start))
-    planner = start_planner()
-    wait(1s)
+  on_machine(() => {
+    planner = open_planner_on(start)
     var typed = "", last_saved = read_file("club.json")
     for happening in happenings {
       match happening {
@@ -434,7 +392,7 @@ test "after any change, quitting leaves the whole plan in its file or a rescue f
         }
         :delete => remove_file("club.json")
         :cut_short => write_file("club.json", plan_json.encode(start)[..100])
-        :put_back_older => write_file("club.json", plan_json.encode(start))
+        :put_back_older => write_plan(start)
       }
 
       may_save = read_file("club.json") == last_saved
@@ -461,7 +419,7 @@ test "whatever keeps the screen from opening, no file is written" with scenarios
   (has_terminal, has_piped_output, has_piped_input) =
     each((false, false, false), (true, true, false), (true, false, true))
   contents: Text? = each(none, "  {plan_json.encode(plan_of([]))}")
-  scenarios.run(main.main, autostart: false, () => {
+  on_machine(() => {
     if contents is some(text) { write_file("club.json", text) }
     piped_input = if has_piped_input { some("q".bytes) } else { none }
     planner = start_command(
@@ -488,8 +446,8 @@ fn tapes() -> Text? {
 
 test "carried bookings are saved at once, and change the costs but no tape" with scenarios {
   run_as_written()
-  scenarios.run(main.main, autostart: false, () => {
-    write_file("club.json", plan_json.encode(club_after("no\r")))
+  on_machine(() => {
+    write_plan(club_after("no\r"))
     tapes_before = tapes()
     planner = start_planner()
     type_and_wait(planner, "e\t{clear}Wed 19-21, Sat 14-16\r")
@@ -514,9 +472,8 @@ test "if b changes no layout, the file isn't written again" with scenarios {
     ("x\te\t{clear}Sat 14-16\r", "No layout changed."),
   )
   edited = after_keys(club_after("no\r"), keys).app
-  scenarios.run(main.main, autostart: false, () => {
-    contents = "  {plan_json.encode(edited.plan)}\n"  // A save would drop the spaces.
-    write_file("club.json", contents)
+  on_machine(() => {
+    contents = write_plan_by_hand(edited.plan)
     planner = start_planner()
     type_and_wait(planner, "{"\t".repeat(edited.selected)}b")
     expect screen_of(planner).contains(message)

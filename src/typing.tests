@@ -1,11 +1,15 @@
 // These tests type at the real main while a slow disk keeps it busy.
-import server/scenarios { HostProcess, read_file, set_disk_fault, start_command, wait, write_file }
-import ./main
+import server/scenarios { read_file, set_disk_fault, wait }
+import ./machine {
+  on_machine, open_planner_on, plan_on_disk, start_planner_on, type_and_wait, type_each,
+}
 import ./pitch { Pitch }
 import ./plan { Plan }
 import ./plan_json
 import ./samples { example_club, junior, plan_of }
 import ./screens { after_keys, clear, down, escape, shift_right }
+
+const pause = 100ms  // between keys, which is long enough for an Esc to be a key by itself
 
 // It has shifts to suggest.
 fn worn_plan() -> Plan {
@@ -33,37 +37,28 @@ table Press | code: Str {
   paste     | "\x1b[200~o\x1b1é\x1b[201~"
 }
 
-// Types the keys a tenth of a second apart, after an n that takes a long time to save or no time,
-// and returns the plan that's left.
+// Types the keys after an n that takes a long time to save or no time, and returns the plan that's
+// left.
 fn plan_after(codes: [Str], is_busy: Bool) -> Plan? {
-  write_file("club.json", plan_json.encode(worn_plan()))
-  planner = start_command("club.json", has_terminal: true)
-  wait(1s)
+  planner = open_planner_on(worn_plan())
   if is_busy { set_disk_fault(:slow(2s)) }
-  type_slowly(planner, ["n"])
-  type_slowly(planner, codes)
+  type_and_wait(planner, "n", pause)
+  type_each(planner, codes, pause)
   if is_busy {
     expect read_file("club.json") == plan_json.encode(worn_plan())
   }
 
   set_disk_fault(:ok)
-  type_slowly(planner, ["\x03"])
+  type_and_wait(planner, "\x03", pause)
   expect planner.wait_for_exit(1m) == 130
-  plan_json.decode(try read_file("club.json"))
-}
-
-fn type_slowly(planner: HostProcess, codes: [Str]) {
-  for code in codes {
-    planner.type_text(code)
-    wait(100ms)
-  }
+  plan_on_disk()
 }
 
 test "keys that are pressed while it's busy do what they'd do after a wait" (presses: [Press; 10])
     with scenarios {
   // Only a change can show what the last keys did.
   codes = presses[..].map(press => press.code) + ["\r", "x"]
-  scenarios.run(main.main, autostart: false, () => {
+  on_machine(() => {
     waited = plan_after(codes, is_busy: false)
     expect waited is not none and plan_after(codes, is_busy: true) == waited
   })
@@ -82,23 +77,20 @@ test "no key makes a shift once its page has been left" with scenarios {
   run_as_written()
   (page, accept) = each(("o", "\r"), ("s", "1"))
   codes = [page, escape, other_key(), accept]
-  scenarios.run(main.main, autostart: false, () => {
-    expect has_no_shift(plan_after(codes, is_busy: true))
-  })
+  on_machine(() => { expect has_no_shift(plan_after(codes, is_busy: true)) })
 }
 
 test "nor does one if the page was left while the plan was being opened" with scenarios {
   run_as_written()
   (page, accept) = each(("o", "\r"), ("s", "1"))
   (between, is_late) = ("{each("", "[")}{other_key()}", each(false, true))
-  scenarios.run(main.main, autostart: false, () => {
-    write_file("club.json", plan_json.encode(worn_plan()))
-    planner = start_command("club.json", has_terminal: true)
+  on_machine(() => {
+    planner = start_planner_on(worn_plan())
     planner.type_text("{page}{escape}{between}")
     if is_late { wait(1s) }
-    type_slowly(planner, [accept, "\x03"])
+    type_each(planner, [accept, "\x03"], pause)
     expect planner.wait_for_exit(1m) == 130
-    expect has_no_shift(plan_json.decode(read_file("club.json") else ""))
+    expect has_no_shift(plan_on_disk())
   })
 }
 
@@ -111,12 +103,11 @@ test "keys from before the screen opened count, up to one that may hide an Esc" 
     ("f{escape}xn", "f", true),
     ("f{escape}[H\rn", "f", true),
   )
-  scenarios.run(main.main, autostart: false, () => {
-    write_file("club.json", plan_json.encode(worn_plan()))
-    planner = start_command("club.json", has_terminal: true)
-    type_slowly(planner, [typed])
+  on_machine(() => {
+    planner = start_planner_on(worn_plan())
+    type_and_wait(planner, typed, pause)
     expect planner.terminal_output().contains("were dropped") == is_dropped
-    type_slowly(planner, ["n"])
+    type_and_wait(planner, "n", pause)
     expect read_file("club.json")
       == plan_json.encode(after_keys(worn_plan(), "{counted}n").app.plan)
   })
@@ -124,7 +115,7 @@ test "keys from before the screen opened count, up to one that may hide an Esc" 
 
 test "a paste, an accent and a code that arrives in two parts all reach a form" with scenarios {
   run_as_written()
-  scenarios.run(main.main, autostart: false, () => {
+  on_machine(() => {
     codes = ["r", clear, "\x1b[200~Ol", "d\x1b[201~", "é", "\x1b[1;", "5D", "!", "\r"]
     expect plan_after(codes, is_busy: each(false, true))?.layout().name == "!Oldé"
   })
@@ -133,15 +124,13 @@ test "a paste, an accent and a code that arrives in two parts all reach a form" 
 test "other codes for the arrows work, and neither a paste nor Alt-Backspace is a command"
     with scenarios {
   run_as_written()
-  scenarios.run(main.main, autostart: false, () => {
-    write_file("club.json", plan_json.encode(example_club()))
-    planner = start_command("club.json", has_terminal: true)
-    wait(1s)
+  on_machine(() => {
+    planner = open_planner_on(example_club())
     paste = "\x1b[200~xxn\x1b[201~"
-    type_slowly(planner, ["\x1bOC", "\x1bOB", "\r", paste, "e", "\x1b\x7f", "\r", "q"])
+    type_each(planner, ["\x1bOC", "\x1bOB", "\r", paste, "e", "\x1b\x7f", "\r", "q"], pause)
     expect planner.wait_for_exit(1s) == 0
 
-    plan = plan_json.decode(read_file("club.json") else "")
+    plan = plan_on_disk() else panic("the file has gone")
     expect plan.layouts.size == 1 and plan.pitches().size == 4
     expect plan.pitches()[0] is Pitch { name: "First", x: 7, y: 7, .. }
   })
