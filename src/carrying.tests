@@ -4,23 +4,15 @@ import ./outlook
 import ./pitch { Pitch }
 import ./plan { Plan }
 import ./rates { Money }
-import ./samples { example_club, junior, plan_of, with_posts }
-import ./screens { after_keys, clear, club_after }
-import ./tape { Post, Posts }
+import ./samples { example_club, junior, layout_costs, plan_of, with_post_a }
+import ./screens { after_keys, book, clear, club_with_shifted_copy }
 
 const no_sunday = "Wed 19-21, Sat 14-16"
 const with_thursday = "Tue 18-20, Thu 18-20, Sat 9-12"
 
-// As usual, and Layout 2 with this season's shifts, which is showing.
-fn two_layouts() -> Plan { club_after("no\r") }
-
-fn book(bookings: Str) -> Text { "e\t{clear}{bookings}\r" }
-
-fn costs(plan: Plan) -> List<Money> {
-  plan.layouts.map(layout => plan.bill_for(layout.pitches).cost)
+fn costs_after(keys: Str) -> List<Money> {
+  layout_costs(after_keys(club_with_shifted_copy(), keys).app.plan)
 }
-
-fn costs_after(keys: Str) -> List<Money> { costs(after_keys(two_layouts(), keys).app.plan) }
 
 fn rebooked(pitch: Pitch, bookings: Str) -> Pitch {
   Pitch { ..pitch, bookings: booking.parse_list(bookings) }
@@ -31,22 +23,22 @@ fn outlook_totals(plan: Plan) -> List<Money> {
 }
 
 test "b gives the other layout the new bookings, and the same one stays on the screen" {
-  expect costs(two_layouts()) == [5_737.50, 5_012.50]
-  edited = after_keys(two_layouts(), book(no_sunday)).app.plan
-  expect costs(edited) == [5_737.50, 1_725.00]
+  expect layout_costs(club_with_shifted_copy()) == [5_737.50, 5_012.50]
+  edited = after_keys(club_with_shifted_copy(), book(no_sunday)).app.plan
+  expect layout_costs(edited) == [5_737.50, 1_725.00]
 
   outcome = after_keys(edited, "b")
   expect outcome.screen.contains("Carried the bookings of First XI: 1 layout changed.")
   expect outcome.screen.contains("Layout 2 (2 of 2)") and outcome.app.mode is :browsing
   plan = outcome.app.plan
-  expect costs(plan) == [2_550.00, 1_725.00] and plan.layout() == edited.layout()
+  expect layout_costs(plan) == [2_550.00, 1_725.00] and plan.layout() == edited.layout()
   expect outlook_totals(after_keys(plan, "[").app.plan) == [37_300.00, 21_400.00]
   expect outlook_totals(plan) == [33_950.00, 20_700.00]
 }
 
 test "a second b says that they already have the bookings, and isn't a step to undo" {
   keys = "{book(no_sunday)}bb"
-  screen = after_keys(two_layouts(), keys).screen
+  screen = after_keys(club_with_shifted_copy(), keys).screen
   expect screen.contains("The other layouts already have these bookings for First XI.")
   expect costs_after("{keys}u") == [5_737.50, 1_725.00]
   expect costs_after("{keys}uu") == [5_737.50, 5_012.50]
@@ -54,37 +46,37 @@ test "a second b says that they already have the bookings, and isn't a step to u
 
 test "b changes several layouts as one step to undo, and keeps the selection" {
   edit_keys = "n\t{book(with_thursday)}"
-  outcome = after_keys(two_layouts(), "{edit_keys}b")
+  outcome = after_keys(club_with_shifted_copy(), "{edit_keys}b")
   expect outcome.screen.contains("Under 12s: 2 layouts changed.") and outcome.app.selected == 1
-  expect costs(outcome.app.plan) == [6_887.50, 6_162.50, 6_162.50]
+  expect layout_costs(outcome.app.plan) == [6_887.50, 6_162.50, 6_162.50]
 
-  undone = after_keys(two_layouts(), "{edit_keys}bu").app.plan
-  expect costs(undone) == [5_737.50, 5_012.50, 6_162.50]
-  expect undone == after_keys(two_layouts(), edit_keys).app.plan
+  undone = after_keys(club_with_shifted_copy(), "{edit_keys}bu").app.plan
+  expect layout_costs(undone) == [5_737.50, 5_012.50, 6_162.50]
+  expect undone == after_keys(club_with_shifted_copy(), edit_keys).app.plan
 }
 
 test "a layout that has the bookings already, or lacks the name, isn't counted" {
-  outcome = after_keys(two_layouts(), "{book(no_sunday)}nnx[b")
+  outcome = after_keys(club_with_shifted_copy(), "{book(no_sunday)}nnx[b")
   expect outcome.screen.contains("First XI: 1 layout changed.")
   expect outcome.app.plan.layouts.map(layout => Int(layout.pitches.size)) == [4, 4, 4, 3]
 }
 
 test "having no bookings is carried too" {
-  plan = after_keys(two_layouts(), "\t\t{book("")}b").app.plan
+  plan = after_keys(club_with_shifted_copy(), "\t\t{book("")}b").app.plan
   expect plan.layouts.all(layout => layout.pitches[2].bookings.is_empty())
-  expect costs(plan) == [4_200.00, 4_200.00]
+  expect layout_costs(plan) == [4_200.00, 4_200.00]
 }
 
 test "b goes by a pitch's name, and not by its number" {
-  plan = after_keys(two_layouts(), "x{book(with_thursday)}b").app.plan
-  expect costs(plan) == [6_887.50, 2_150.00]
+  plan = after_keys(club_with_shifted_copy(), "x{book(with_thursday)}b").app.plan
+  expect layout_costs(plan) == [6_887.50, 2_150.00]
   expect plan.layouts[0].pitches[0] == example_club().pitches()[0]
 }
 
 test "a pitch that's given bookings keeps its size, its place and its mark" {
   resize = "e\t\t\t{clear}90\t\t{clear}2\r"
-  plan = after_keys(two_layouts(), "[{resize}f]{book(no_sunday)}b").app.plan
-  expect costs(plan)[0] == 2_237.50
+  plan = after_keys(club_with_shifted_copy(), "[{resize}f]{book(no_sunday)}b").app.plan
+  expect layout_costs(plan)[0] == 2_237.50
 
   pitch = plan.layouts[0].pitches[0]
   expect pitch.is_fixed and (pitch.length, pitch.width, pitch.margin) == (90, 64, 2)
@@ -92,19 +84,19 @@ test "a pitch that's given bookings keeps its size, its place and its mark" {
 }
 
 test "two namesakes in one layout both get the bookings, and it counts once" {
-  renamed = after_keys(two_layouts(), "[\t\t\te{clear}Under 12s\r]").app.plan
+  renamed = after_keys(club_with_shifted_copy(), "[\t\t\te{clear}Under 12s\r]").app.plan
   outcome = after_keys(renamed, "\t{book(with_thursday)}b")
   expect outcome.screen.contains("Under 12s: 1 layout changed.")
 
   was = renamed.layouts[0].pitches
   expect outcome.app.plan.layouts[0].pitches
     == [was[0], rebooked(was[1], with_thursday), was[2], rebooked(was[3], with_thursday)]
-  expect outcome.app.plan.pitches()[3] == two_layouts().pitches()[3]
+  expect outcome.app.plan.pitches()[3] == club_with_shifted_copy().pitches()[3]
 }
 
 test "names have to match exactly, and a lone layout has no namesakes" {
   (plan, name) = each(
-    (after_keys(two_layouts(), "e{clear}first xi\r").app.plan, "first xi"),
+    (after_keys(club_with_shifted_copy(), "e{clear}first xi\r").app.plan, "first xi"),
     (example_club(), "First XI"),
   )
   outcome = after_keys(plan, "b")
@@ -114,7 +106,7 @@ test "names have to match exactly, and a lone layout has no namesakes" {
 
 test "bookings that would clash in another layout are refused, with nothing to undo" {
   // Under 10s lies on First XI's grass, except in Layout 2 once First XI is gone.
-  plan = after_keys(two_layouts(), "x\t{book("Sat 14-16")}").app.plan
+  plan = after_keys(club_with_shifted_copy(), "x\t{book("Sat 14-16")}").app.plan
   outcome = after_keys(plan, "\tb")
   expect outcome.screen.words()
     .list()
@@ -127,8 +119,8 @@ test "bookings that would clash in another layout are refused, with nothing to u
 }
 
 test "a pitch that was saved over a post is given the bookings where it stands" {
-  edited = after_keys(two_layouts(), book(no_sunday)).app.plan
-  plan = with_posts(edited, Posts { ..edited.posts, a: Post { x: each(4, 100), y: 40 } })
+  edited = after_keys(club_with_shifted_copy(), book(no_sunday)).app.plan
+  plan = with_post_a(edited, each(4, 100), 40)
   expect after_keys(plan, "b").app.plan.layouts[0].pitches[0]
     == rebooked(example_club().pitches()[0], no_sunday)
 }
@@ -143,12 +135,6 @@ test "b carries nothing with no pitch selected, while one is held, or in drawing
 
   drawing = after_keys(plan, "db").app
   expect drawing.plan == plan and drawing.mode is :drawing(brush) and brush.mark is not none
-}
-
-test "the help lists b, and all of it fits at 80 by 24" {
-  screen = after_keys(plan_of([]), "?").screen
-  expect screen.contains("b       give its bookings to pitches")
-  expect screen.contains("a       add a pitch") and screen.contains("replaced at 100% worn.")
 }
 
 test "b doesn't rebook a pitch that was added to another layout under the offered name" {

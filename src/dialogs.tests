@@ -3,7 +3,7 @@ import ./field { Field }
 import ./pitch { Pitch }
 import ./plan { Plan }
 import ./samples { example_club, junior, plan_of }
-import ./screens { after_keys, clear, club_after, escape, right }
+import ./screens { after_keys, book, clear, club_after, escape, right }
 
 test "a new pitch is described, and then put down" {
   keys = "a5{clear}Cubs\tsat 9-10\t{right}\t{clear}40\t\t{clear}2\r"
@@ -95,27 +95,26 @@ test "a new pitch starts inside a fence that's drawn along the edge of the field
   expect pitches.map(pitch => (pitch.x, pitch.y)) == [(3, 4)]
 }
 
-// The keys that give the example club's Under 10s these bookings.
-fn book_under_10s(bookings: Str) -> Text { "\t\te\t{clear}{bookings}\r" }
+const to_under_10s = "\t\t"  // in the example club
 
 test "an afternoon booking isn't taken for the night" {
   (typed, afternoon, night) =
     each(("Sat 2-4", "14", "02"), ("Tue 7:30-9", "19", "07"), ("Sat 9-12, Sun 1-3", "13", "01"))
-  outcome = after_keys(example_club(), book_under_10s(typed))
+  outcome = after_keys(example_club(), "{to_under_10s}{book(typed)}")
   expect outcome.app.mode is :editing_pitch(_) and outcome.app.plan == example_club()
   expect outcome.screen.contains("write {afternoon} for") and outcome.screen.contains("{night} for")
 }
 
 test "a booking with a leading zero is in the night, and passes through the form unchanged" {
-  booked = after_keys(example_club(), book_under_10s("Sat 02-04"))
+  booked = after_keys(example_club(), "{to_under_10s}{book("Sat 02-04")}")
   expect booked.screen.contains("Turf bill 5,312.50") and booked.screen.contains("Sat 02:00-04:00")
 
-  again = after_keys(booked.app.plan, "\t\te\r").app
+  again = after_keys(booked.app.plan, "{to_under_10s}e\r").app
   expect again.mode is :browsing and again.plan == booked.app.plan
 }
 
 test "8-10 is the morning" {
-  app = after_keys(example_club(), book_under_10s("Sat 8-10")).app
+  app = after_keys(example_club(), "{to_under_10s}{book("Sat 8-10")}").app
   expect app.plan.pitches()[2].bookings == [Booking { day: :saturday, start: 480, end: 600 }]
 }
 

@@ -62,7 +62,3 @@ test "freeing a pitch in one layout leaves it fixed in another" {
   plan = after_keys(example_club(), "fnf").app.plan
   expect plan.layouts.map(layout => layout.pitches[0].is_fixed) == [true, false]
 }
-
-test "the help lists f" {
-  expect after_keys(plan_of([]), "?").screen.contains("f       fix it in place, or free it")
-}

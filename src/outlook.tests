@@ -1,6 +1,8 @@
-import ./samples { example_club, junior, plan_of, with_posts }
-import ./screens { after_keys, clear, club_after, set_seasons }
-import ./tape { Post, Posts }
+import ./samples { club_with_post_on_the_pitch, example_club, junior, plan_of, with_post_a }
+import ./screens { after_keys, club_after, club_with_post_by_the_goal, set_seasons }
+
+// Post A stands in First XI's margin, where a shift can clear it.
+fn club_with_post_in_the_margin() -> Plan { with_post_a(example_club(), 4, 40) }
 
 fn costs(years: [Year]) -> List<Money> { years.map(year => year.bill.cost) }
 
@@ -49,19 +51,17 @@ test "a fixed pitch is never shifted" {
 }
 
 test "the shifts keep clear of the posts" {
-  years = play(club_after("c\t\t{clear}110, 40\r"), :shifting)
+  years = play(club_with_post_by_the_goal(), :shifting)
   expect moves(years[0]) == [(0, 1, 4), (2, 5, -5)] and years[0].bill.cost == 5_137.50
   expect total(years) == 43_762.50
 }
 
 test "a pitch that was saved over a post stays, unless a shift clears the post and saves money" {
-  club = example_club()
-  (deep, near_the_edge) = (Post { x: 100, y: 40 }, Post { x: 4, y: 40 })
-  stuck = play(with_posts(club, Posts { ..club.posts, a: deep }), each(Course.all))
+  stuck = play(club_with_post_on_the_pitch(), each(Course.all))
   expect stuck.all(year => year.shifts().all(shift => shift.index != 0))
 
   // Under 10s is over this post too, and 1 m east just clears it.
-  var plan = with_posts(club, Posts { ..club.posts, a: near_the_edge })
+  var plan = club_with_post_in_the_margin()
   expect moves(play(plan, :shifting)[0]) == [(0, 5, 5), (2, 1, -5)]
 
   // The same shifts would still clear the post, but there's nothing to save.
@@ -85,13 +85,12 @@ fn arrows(metres: Int, forward: Str, back: Str) -> Text {
 
 test "if a course is played by hand, each shift is put down and each bill is as it said" {
   set_time_limit(120s)
-  club = example_club()
   var plan = each(
-    club,
+    example_club(),
     club_after("\t\tf"),
     club_after("nx"),
-    with_posts(club, Posts { ..club.posts, a: Post { x: 100, y: 40 } }),
-    with_posts(club, Posts { ..club.posts, a: Post { x: 4, y: 40 } }),
+    club_with_post_on_the_pitch(),
+    club_with_post_in_the_margin(),
   )
   for year in play(plan, each(Course.all)) {
     for shift in year.shifts() {

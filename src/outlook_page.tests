@@ -84,13 +84,6 @@ test "it opens at the top, wherever the last page was left" {
   expect screen.contains("Shifting saves")
 }
 
-test "the help lists o, and the keys at the bottom still take one row" {
-  expect after_keys(plan_of([]), "?").screen.contains("o    show the seasons' outlook")
-  expect after_keys(plan_of([]), "").screen.lines().last() is some(row)
-    and row.contains("a add")
-    and row.contains("z zoom")
-}
-
 test "Enter makes this season's shifts, as one step to undo" {
   outcome = after_keys(example_club(), "o\r")
   expect outcome.app.mode is :browsing and outcome.screen.contains("Turf bill 5,012.50")

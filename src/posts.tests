@@ -1,25 +1,16 @@
 // Posts and pitches, through the whole interface. First XI's margin ends 109 m east.
-import ./plan { Plan }
 import ./report
-import ./samples { example_club, plan_of, with_posts }
-import ./screens { Outcome, after_keys, clear, escape }
+import ./samples { club_with_post_on_the_pitch, example_club, plan_of, with_posts }
+import ./screens { after_keys, clear, club_with_post_by_the_goal, escape, set_post_a }
 import ./shifts { Shift, Suggestion }
 import ./tape { Post, Posts }
 
-fn set_post_a(plan: Plan, typed: Str) -> Outcome { after_keys(plan, "c\t\t{clear}{typed}\r") }
-
-fn club_with_post_by_the_goal() -> Plan { set_post_a(example_club(), "110, 40").app.plan }
-
-fn club_saved_with_post_on_the_pitch() -> Plan {
-  club = example_club()
-  with_posts(club, Posts { ..club.posts, a: Post { x: 100, y: 40 } })
-}
-
 test "a post may stand on the edge of a margin, but not a centimetre inside it" {
-  refused = set_post_a(example_club(), "108.99, 40")
+  refused = after_keys(example_club(), set_post_a("108.99, 40"))
   expect refused.app.plan == example_club() and refused.app.mode is :editing_settings(_)
   expect refused.screen.contains("First XI or its margin would cover post A.")
-  expect set_post_a(example_club(), "109, 40").app.plan.posts.a == Post { x: 109, y: 40 }
+  expect after_keys(example_club(), set_post_a("109, 40")).app.plan.posts.a
+    == Post { x: 109, y: 40 }
 }
 
 test "a pitch can be put down up to a post, but not over it" {
@@ -45,7 +36,7 @@ test "a suggestion is the best shift that keeps clear of the posts" {
 }
 
 test "a plan that was saved with a post on a pitch says which is in the way" {
-  plan = club_saved_with_post_on_the_pitch()
+  plan = club_with_post_on_the_pitch()
   screen = after_keys(plan, "").screen
   expect screen.contains("Turf bill 5,737.50") and screen.contains("Post A is in the way")
   expect not after_keys(plan, "\t").screen.contains("in the way")
@@ -54,14 +45,14 @@ test "a plan that was saved with a post on a pitch says which is in the way" {
 }
 
 test "a pitch that was saved over a post can only be put down clear of it" {
-  plan = club_saved_with_post_on_the_pitch()
+  plan = club_with_post_on_the_pitch()
   expect after_keys(plan, each("h\r", "e!\r")).app.plan == plan
   expect after_keys(plan, "e\t\t\t{clear}91\r").app.plan.pitches()[0].length == 91
   expect shifts.suggest(plan).map(suggestion => suggestion.shift.index) == [2]
 }
 
 test "everything else still works in a plan that was saved with a post on a pitch" {
-  plan = club_saved_with_post_on_the_pitch()
+  plan = club_with_post_on_the_pitch()
   expect after_keys(plan, "c\t\t\t\t{clear}13\r").app.plan.rates.turf_price == 13
   expect after_keys(plan, "c\t\t\t{clear}180, 5\r").app.plan.posts.b == Post { x: 180, y: 5 }
   expect after_keys(plan, "dLLLLLLLLJJJp{escape}").app.plan.field.at(170, 90) == :path
@@ -74,11 +65,11 @@ test "everything else still works in a plan that was saved with a post on a pitc
 }
 
 test "a post can't be moved onto a layout that isn't showing, or along a pitch that it's on" {
-  plan = each(after_keys(example_club(), "nx").app.plan, club_saved_with_post_on_the_pitch())
-  refused = set_post_a(plan, "101, 40")
+  plan = each(after_keys(example_club(), "nx").app.plan, club_with_post_on_the_pitch())
+  refused = after_keys(plan, set_post_a("101, 40"))
   expect refused.app.plan == plan
   expect refused.screen.contains("As usual: First XI or its margin would cover post A.")
-  expect set_post_a(plan, "110, 40").app.plan.posts.a == Post { x: 110, y: 40 }
+  expect after_keys(plan, set_post_a("110, 40")).app.plan.posts.a == Post { x: 110, y: 40 }
 }
 
 test "if both posts are in a pitch's way, both are named" {

@@ -2,7 +2,8 @@ import ./rates { Rates }
 import ./samples { junior, plan_of }
 import ./screens { after_keys, escape }
 
-fn two_layouts() -> Plan {
+// Two pitches share their grass in Layout 1, and are 20 m apart in Layout 2.
+fn stacked_and_spread() -> Plan {
   var plan = plan_of([junior(30, 3, "Sat 10-13"), junior(30, 3, "Sun 10-13")])
   plan.copy_layout()
   plan.place(1, junior(30, 23, "Sun 10-13"))
@@ -10,7 +11,7 @@ fn two_layouts() -> Plan {
 }
 
 test "each layout is priced, and compared with the cheapest" {
-  expect text(two_layouts()).contains("""
+  expect text(stacked_and_spread()).contains("""
     Layout    Pitches  To replace  Paid twice    Cost     Extra
     Layout 1        2       44 m²        0 m²  550.00   +550.00
     Layout 2        2        0 m²        0 m²    0.00  cheapest
@@ -36,14 +37,14 @@ test "each layout has its own figure for the turf that's paid for twice" {
 
 test "the costs are at the club's own rates, which are stated" {
   // Half the weeks, on turf with half the life, wear out the same squares.
-  var plan = two_layouts()
+  var plan = stacked_and_spread()
   plan.rates = Rates { turf_price: 9.90, season_weeks: 15, turf_life: 60 }
   expect text(plan).contains("44 m²        0 m²  435.60")
   expect text(plan).contains("Turf costs 9.90 per m², and the season has 15 weeks.")
 }
 
 test "each corner is measured from both posts" {
-  expect text(two_layouts()).ends_with("""
+  expect text(stacked_and_spread()).ends_with("""
     Minis: 37 x 27 m, played east to west, diagonal 45.80 m
       Corner       From A   From B  Side
       North-west  30.15 m  70.06 m  right *
@@ -90,9 +91,9 @@ test "every layout lists its own pitches, whichever is showing" {
 }
 
 test "the report scrolls on the screen" {
-  expect after_keys(two_layouts(), "p").screen.contains("cheapest")
-  expect after_keys(two_layouts(), "p\x1b[F").screen.contains("58.31 m")
-  expect after_keys(two_layouts(), "p{escape}").app.mode is :browsing
+  expect after_keys(stacked_and_spread(), "p").screen.contains("cheapest")
+  expect after_keys(stacked_and_spread(), "p\x1b[F").screen.contains("58.31 m")
+  expect after_keys(stacked_and_spread(), "p{escape}").app.mode is :browsing
 }
 
 test "a layout with a long name still has its cost on the screen" {

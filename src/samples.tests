@@ -5,7 +5,8 @@ import ./geometry { Metres }
 import ./pitch { Pitch }
 import ./plan { Plan, Season }
 import ./plan_json
-import ./tape { Posts }
+import ./rates { Money }
+import ./tape { Coordinate, Post, Posts }
 
 const example_json: Str = embed "../examples/club.json"
 
@@ -28,7 +29,19 @@ pub fn with_posts(plan: Plan, posts: Posts) -> Plan {
   Plan.restore(plan.season, plan.field, plan.layouts, plan.current, plan.rates, posts)
 }
 
+// The same, with just post A moved.
+pub fn with_post_a(plan: Plan, x: Coordinate, y: Coordinate) -> Plan {
+  with_posts(plan, Posts { ..plan.posts, a: Post { x, y } })
+}
+
+// Post A stands on First XI, further in than any shift could clear.
+pub fn club_with_post_on_the_pitch() -> Plan { with_post_a(example_club(), 100, 40) }
+
 // The plan as it would open if its file had this season.
 pub fn in_season(plan: Plan, season: Season) -> Plan {
   Plan.restore(season, plan.field, plan.layouts, plan.current, plan.rates, plan.posts)
+}
+
+pub fn layout_costs(plan: Plan) -> List<Money> {
+  plan.layouts.map(layout => plan.bill_for(layout.pitches).cost)
 }

@@ -10,16 +10,15 @@ import ./machine {
 import ./plan { Plan }
 import ./plan_json
 import ./rates { Money }
-import ./samples { example_club, junior, plan_of }
-import ./screens { after_keys, clear, club_after, escape, set_seasons }
+import ./samples { example_club, junior, layout_costs, plan_of }
+import ./screens {
+  after_keys, book, clear, club_after, club_with_shifted_copy, escape, set_seasons,
+}
 
 fn plan_with_pitch_at(x: u8) -> Plan { plan_of([junior(x, 10, "Sat 10-16")]) }
 
 // What each layout costs, in the plan that's in this file.
-fn costs_in(name: Str) -> List<Money>? {
-  plan = try plan_on_disk(name)
-  plan.layouts.map(layout => plan.bill_for(layout.pitches).cost)
-}
+fn costs_in(name: Str) -> List<Money>? { layout_costs(try plan_on_disk(name)) }
 
 test "each change is saved within a second, to a new file or an old one" with scenarios {
   has_file = each(true, false)
@@ -447,10 +446,10 @@ fn tapes() -> Text? {
 test "carried bookings are saved at once, and change the costs but no tape" with scenarios {
   run_as_written()
   on_machine(() => {
-    write_plan(club_after("no\r"))
+    write_plan(club_with_shifted_copy())
     tapes_before = tapes()
     planner = start_planner()
-    type_and_wait(planner, "e\t{clear}Wed 19-21, Sat 14-16\r")
+    type_and_wait(planner, book("Wed 19-21, Sat 14-16"))
     expect costs_in("club.json") == [5_737.50, 1_725.00]
     type_and_wait(planner, "b")
     expect costs_in("club.json") == [2_550.00, 1_725.00]
@@ -469,9 +468,9 @@ test "if b changes no layout, the file isn't written again" with scenarios {
   (keys, message) = each(
     ("e{clear}first xi\r", "No other layout has a pitch named first xi."),
     ("", "already have these bookings"),
-    ("x\te\t{clear}Sat 14-16\r", "No layout changed."),
+    ("x\t{book("Sat 14-16")}", "No layout changed."),
   )
-  edited = after_keys(club_after("no\r"), keys).app
+  edited = after_keys(club_with_shifted_copy(), keys).app
   on_machine(() => {
     contents = write_plan_by_hand(edited.plan)
     planner = start_planner()

@@ -26,5 +26,17 @@ pub fn after_keys(plan: Plan, keys: Str) -> Outcome {
 
 pub fn club_after(keys: Str) -> Plan { after_keys(example_club(), keys).app.plan }
 
+// As usual, and Layout 2 with this season's shifts, which is showing.
+pub fn club_with_shifted_copy() -> Plan { club_after("no\r") }
+
+// Post A stands a metre past the end of First XI's margin.
+pub fn club_with_post_by_the_goal() -> Plan { club_after(set_post_a("110, 40")) }
+
+// The keys that give the selected pitch these bookings.
+pub fn book(bookings: Str) -> Text { "e\t{clear}{bookings}\r" }
+
+// The keys that move post A.
+pub fn set_post_a(place: Str) -> Text { "c\t\t{clear}{place}\r" }
+
 // The keys that set how many seasons the outlook covers.
 pub fn set_seasons(count: Int) -> Text { "c{"\t".repeat(8)}{clear}{count}\r" }

@@ -1,9 +1,9 @@
 import ./field { Field, Percent }
 import ./pattern { Pattern }
 import ./pitch { Direction, Name }
-import ./samples { example_club, junior, plan_of, with_posts }
+import ./samples { example_club, junior, plan_of, with_post_a }
 import ./screens { after_keys, escape }
-import ./tape { Distance, Post, Posts }
+import ./tape { Distance }
 
 fn shared_goalmouths() -> Plan {
   plan_of([junior(10, 10, "Sat 10-13"), junior(10, 10, "Sun 10-13")])
@@ -164,10 +164,7 @@ fn small_plan(pitches: [SmallPitch], damage: [(Spot, Spot, Percent)], fence: (Sp
 
 fn with_post(plan: Plan, post: (Spot, Spot)?) -> Plan {
   (x, y) = post else return plan
-  with_posts(plan, Posts {
-    ..plan.posts,
-    a: Post { x: Distance.units(150 * x), y: Distance.units(150 * y) },
-  })
+  with_post_a(plan, Distance.units(150 * x), Distance.units(150 * y))
 }
 
 // Makes every move of one pitch, and prices the whole field each time.

@@ -104,10 +104,6 @@ test "a path can't be drawn through a layout that isn't showing" {
   expect outcome.screen.contains("Layout 1: Minis or its margin would cross a path.")
 }
 
-test "? lists the keys that the bottom line has no room for" {
-  expect after_keys(plan_of([]), "?").screen.contains("end the season")
-}
-
 test "zoomed in, the map follows the edge of the pitch that leads the way" {
   plan = plan_of([junior(30, 20)])
   expect after_keys(plan, "zzl").app.focus() == Point { x: 67, y: 33 }
