@@ -1,5 +1,10 @@
 // Carrying a pitch's bookings to the other layouts, through the whole interface.
+import server/scenarios { read_file, start_command }
 import ./booking
+import ./machine {
+  costs_on_disk, on_machine, screen_of, start_planner, type_and_wait, write_plan,
+  write_plan_by_hand,
+}
 import ./outlook
 import ./pitch { Pitch }
 import ./plan { Plan }
@@ -143,4 +148,55 @@ test "b doesn't rebook a pitch that was added to another layout under the offere
   expect added.map(pitch => pitch.name) == ["Pitch 6", "Pitch 5"]
   expect added[1].bookings == booking.parse_list("Mon 17-18")
   expect outcome.screen.contains("No other layout has a pitch named Pitch 6.")
+}
+
+fn printed(flag: Str) -> Text {
+  printer = start_command("club.json {flag}")
+  expect printer.wait_for_exit(1s) == 0
+  printer.stdout()
+}
+
+// The report, without the costs that come before its layouts.
+fn tapes() -> Text? {
+  printed("--print").cut_text("Tape measurements").1.map(rest => "{rest}")
+}
+
+test "carried bookings are saved at once, and change the costs but no tape" with scenarios {
+  run_as_written()
+  on_machine(() => {
+    write_plan(club_with_shifted_copy())
+    tapes_before = tapes()
+    planner = start_planner()
+    type_and_wait(planner, book(no_sunday))
+    expect costs_on_disk() == [5_737.50, 1_725.00]
+    type_and_wait(planner, "b")
+    expect costs_on_disk() == [2_550.00, 1_725.00]
+    type_and_wait(planner, "q")
+
+    expect planner.exit_code() == 0 and tapes_before is not none and tapes() == tapes_before
+    for cost in ["2,550.00", "1,725.00"] { expect printed("--print").contains(cost) }
+    for total in ["37,300.00", "21,400.00", "33,950.00", "20,700.00"] {
+      expect printed("--outlook").contains(total)
+    }
+  })
+}
+
+test "if b changes no layout, the file isn't written again" with scenarios {
+  run_as_written()
+  (keys, message) = each(
+    ("e{clear}first xi\r", "No other layout has a pitch named first xi."),
+    ("", "already have these bookings"),
+    ("x\t{book("Sat 14-16")}", "No layout changed."),
+  )
+  edited = after_keys(club_with_shifted_copy(), keys).app
+  on_machine(() => {
+    contents = write_plan_by_hand(edited.plan)
+    planner = start_planner()
+    type_and_wait(planner, "{"\t".repeat(edited.selected)}b")
+    expect screen_of(planner).contains(message)
+    type_and_wait(planner, "u")
+    expect screen_of(planner).contains("There's nothing to undo.")
+    type_and_wait(planner, "q")
+    expect planner.exit_code() == 0 and read_file("club.json") == contents
+  })
 }

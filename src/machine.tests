@@ -1,10 +1,12 @@
 // Runs the real main on a simulated machine, where it can be killed and the power can fail. The
 // plan is in club.json.
 import extra/tui
-import server/scenarios { HostProcess, read_file, start_command, wait, write_file }
+import server/scenarios { HostProcess, read_file, remove_file, start_command, wait, write_file }
 import ./main
 import ./plan { Plan }
 import ./plan_json
+import ./rates { Money }
+import ./samples { layout_costs }
 
 // The program doesn't start until `steps` starts it.
 pub fn on_machine(steps: fn()) { scenarios.run(main.main, autostart: false, steps) }
@@ -18,7 +20,16 @@ pub fn write_plan_by_hand(plan: Plan) -> Text {
   contents
 }
 
+// With none, it deletes the file.
+pub fn replace_file(contents: Text?) {
+  if contents is some(text) { write_file("club.json", text) } else { remove_file("club.json") }
+}
+
 pub fn plan_on_disk(name: Str = "club.json") -> Plan? { plan_json.decode(try read_file(name)) }
+
+pub fn costs_on_disk(name: Str = "club.json") -> List<Money>? {
+  layout_costs(try plan_on_disk(name))
+}
 
 // This returns at once, so keys that are typed next arrive before the screen has opened.
 pub fn start_planner() -> HostProcess { start_command("club.json", has_terminal: true) }

@@ -1,4 +1,8 @@
+import server/scenarios { read_file }
 import ./app { App }
+import ./machine {
+  on_machine, screen_of, start_planner, type_and_wait, type_each, write_plan_by_hand,
+}
 import ./samples { example_club, junior, plan_of }
 import ./screens { after_keys, club_after, down, end, escape, set_seasons }
 
@@ -67,6 +71,22 @@ test "o shows the page for the layout that's showing, and is only looking" {
   expect not after_keys(plan, "o").screen.contains("61,337.50")
   expect after_keys(plan, "[o").screen.contains("Staying put  61,337.50")
   expect after_keys(plan, "ozfxu{each(escape, "q")}").app == App { plan }
+}
+
+test "the outlook saves nothing, and its setting and fixed pitches are kept" with scenarios {
+  run_as_written()
+  on_machine(() => {
+    original = write_plan_by_hand(example_club())
+    looker = start_planner()
+    type_each(looker, ["o", escape, "q"])
+    expect looker.exit_code() == 0 and read_file("club.json") == original
+
+    type_and_wait(start_planner(), "f{set_seasons(1)}q")
+    planner = start_planner()
+    type_and_wait(planner, "o")
+    expect screen_of(planner).contains("Turf costs for season 1:")
+    expect screen_of(planner).contains("Pitch 1: First XI is fixed.")
+  })
 }
 
 test "every line of ten seasons can be reached at 80 by 24" {

@@ -24,6 +24,8 @@ pub fn plan_of(pitches: [Pitch]) -> Plan {
   plan
 }
 
+pub fn plan_with_pitch_at(x: Metres) -> Plan { plan_of([junior(x, 10, "Sat 10-16")]) }
+
 // The plan as it would open if its file had these posts, wherever the pitches are.
 pub fn with_posts(plan: Plan, posts: Posts) -> Plan {
   Plan.restore(plan.season, plan.field, plan.layouts, plan.current, plan.rates, posts)
