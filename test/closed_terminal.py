@@ -8,13 +8,7 @@ import signal
 import time
 from pathlib import Path
 
-PROGRAM = os.environ["PROGRAM"]
-
-
-def wait_for(keyboard, text):
-    screen = b""
-    while text not in screen:
-        screen += os.read(keyboard, 4096)
+from harness import PROGRAM, read_until
 
 
 def lose_the_terminal(folder, under_a_shell):
@@ -34,13 +28,13 @@ def lose_the_terminal(folder, under_a_shell):
     if under_a_shell:
         os.write(keyboard, shlex.join(command).encode() + b"\r")
 
-    wait_for(keyboard, b"Turf bill")
+    read_until(keyboard, b"Turf bill")
     while not plan.exists():
         time.sleep(0.01)
 
     plan.write_text("someone else's")
     os.write(keyboard, b"n")
-    wait_for(keyboard, b"Not saved")
+    read_until(keyboard, b"Not saved")
     os.close(keyboard)
     os.waitpid(pid, 0)
 

@@ -1,42 +1,26 @@
 #!/usr/bin/env python3
 """Takes the largest field, filled twice over with pitches, through the built program."""
-import fcntl
-import json
 import os
-import pty
 import signal
-import struct
 import subprocess
-import termios
 import time
 
-PROGRAM = os.environ["PROGRAM"]
-SIDE = 1000
+from harness import (
+    PROGRAM, SIDE, finish, packed_pitches, packed_plan, read_plan, read_until, start, write_plan,
+)
+
+SCREEN = (160, 50)
 ESC = b"\x1b[27u"  # A bare Esc with a letter straight after it would be read as Alt.
 
 
-def write_plan():
-    pitches = [
-        {
-            "name": f"{day} {x} {y}", "length": 100, "width": 64, "x": x, "y": y,
-            "bookings": [{"day": day, "start": 600, "end": 780}],
-        }
-        for day in ["saturday", "sunday"]
-        for x in range(5, SIDE - 105, 110)
-        for y in range(5, SIDE - 69, 74)
-    ]
-    plan = {
-        "season": 1,
+def largest_plan():
+    saturday_first = sorted(packed_pitches(end=780), key=lambda pitch: pitch["bookings"][0]["day"])
+    return {
+        **packed_plan(saturday_first),
         "rates": {"outlook_seasons": 10},
         "posts": {"a": {"x": -2000, "y": -2000}, "b": {"x": 2000, "y": -2000}},
-        "current": 0,
-        "layouts": [{"name": "Packed", "pitches": pitches}],
-        "width": SIDE,
-        "height": SIDE,
         "ground": [{"count": 5, "square": {"grass": run % 31}} for run in range(SIDE * SIDE // 5)],
     }
-    with open("club.json", "w") as file:
-        json.dump(plan, file)
 
 
 def report(name="club.json"):
@@ -54,39 +38,14 @@ def shifting_bills():
     return [float(row.split()[5].replace(",", "")) for row in rows]
 
 
-def read_until(keyboard, text):
-    screen = b""
-    while text not in screen:
-        screen += os.read(keyboard, 4096)
-
-
-def start():
-    keyboard, terminal = pty.openpty()
-    fcntl.ioctl(terminal, termios.TIOCSWINSZ, struct.pack("4H", 50, 160, 0, 0))
-    program = subprocess.Popen([PROGRAM, "club.json"], stdin=terminal, stdout=terminal)
-    os.close(terminal)
-    read_until(keyboard, b"Turf bill")
-    return program, keyboard
-
-
-def finish(program, keyboard):
-    try:
-        while os.read(keyboard, 4096):
-            pass
-    except OSError:
-        pass  # The program has closed its terminal.
-
-    return program.wait()
-
-
 def type_keys(keys):
-    program, keyboard = start()
+    program, keyboard = start(*SCREEN)
     os.write(keyboard, keys)
     assert finish(program, keyboard) == 0
 
 
 def stop_while_busy_with_unsaved_work():
-    program, keyboard = start()
+    program, keyboard = start(*SCREEN)
     with open("club.json", "a") as file:
         file.write(" ")
 
@@ -100,9 +59,7 @@ def stop_while_busy_with_unsaved_work():
 
 
 def carry_bookings_to_every_pitch():
-    with open("club.json") as file:
-        plan = json.load(file)
-
+    plan = read_plan()
     saturday = [
         {**pitch, "name": "Cup"}
         for pitch in plan["layouts"][0]["pitches"]
@@ -111,19 +68,15 @@ def carry_bookings_to_every_pitch():
     bookings = [{"day": "monday", "start": 600, "end": 780}]
     plan["layouts"] = [{"name": "New times", "pitches": [{**saturday[0], "bookings": bookings}]}]
     plan["layouts"] += [{"name": "Old times", "pitches": saturday}] * 3
-    with open("club.json", "w") as file:
-        json.dump(plan, file)
+    write_plan(plan)
 
     type_keys(b"bq")
-    with open("club.json") as file:
-        layouts = json.load(file)["layouts"]
-
     rebooked = [{**pitch, "bookings": bookings} for pitch in saturday]
-    assert [layout["pitches"] for layout in layouts[1:]] == [rebooked] * 3
+    assert [layout["pitches"] for layout in read_plan()["layouts"][1:]] == [rebooked] * 3
 
 
 signal.alarm(300)
-write_plan()
+write_plan(largest_plan())
 before = bill()
 type_keys(b"s1" + ESC + b"q")
 assert 0 < bill() < before
