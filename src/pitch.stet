@@ -66,7 +66,7 @@ pub fn Pitch.area_with_margin(self) -> Rect { @area().grown(@margin) }
 pub fn Pitch.weekly_minutes(self) -> Int { @bookings.sum(booking => booking.end - booking.start) }
 
 // Only a pitch of the same name takes them, and only if it doesn't have them already.
-pub fn Pitch.with_bookings_of(self, source: Pitch) -> Pitch {
+pub fn Pitch.rebooked_if_namesake_of(self, source: Pitch) -> Pitch {
   if @name != source.name or booking.are_same(@bookings, source.bookings) { return self }
   Pitch { ..self, bookings: source.bookings }
 }
