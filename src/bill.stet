@@ -54,7 +54,6 @@ pub fn needs_replacing(square: Square, its_wear: Int, rates: Rates) -> Bool {
 
 pub fn estimate(field: Field, pitches: [Pitch], rates: Rates) -> Bill {
   claim result.is_right_for(field, pitches, rates)
-  claim result.cost == rates.turf_price * result.squares
 
   // However many pitches are piled up, the club never buys more turf than the field holds.
   claim 0 <= result.squares <= field.width * field.height

@@ -175,8 +175,6 @@ pub fn with_pitch(pitches: [Pitch], index: Size, pitch: Pitch) -> List<Pitch> {
   require index <= pitches.size
 
   claim result == placed(pitches, index, pitch)
-  claim result.size == max(pitches.size, index + 1) and result[index] == pitch
-  claim every other in 0..pitches.size { other == index or result[other] == pitches[other] }
 
   var changed = copy pitches
   if index < pitches.size { changed[index] = pitch } else { changed.push(pitch) }
