@@ -3,13 +3,13 @@
 import ./bill { money_text }
 import ./brush { Brush }
 import ./entry
-import ./field { Square }
+import ./field { Field, Square }
 import ./geometry { Point }
 import ./outlook_page
 import ./pitch { Format, Pitch, unused_name }
 import ./pitch_form { PitchForm }
 import ./placement
-import ./plan { Plan, with_pitch }
+import ./plan { Carried, Plan, with_pitch }
 import ./settings_form { SettingsForm }
 import ./shifts { Suggestion }
 import ./viewport { Zoom }
@@ -46,8 +46,12 @@ pub data App {
   heading: Point = Point { x: -1, y: 0 },
 }
 
-// Makes a change that can be undone.
-pub fn App.commit(edit self, take changed: Plan) {
+// Every change to the plan is made here, as one step to undo. `make` edits a copy of the plan, and
+// returns any notice to show. If it fails, nothing changes. It can't read the App, so callers copy
+// what it needs.
+fn App.change<E>(edit self, make: fn(edit Plan) -> Notice? fails E) {
+  var changed = @plan
+  @notice = make(edit changed)
   if changed != @plan {
     @earlier_plans.push(Frozen.of(replace(edit @plan, changed)))
     @has_changed = true
@@ -63,11 +67,11 @@ pub fn App.undo(edit self) {
   @plan = earlier.into_owned()
   @mend_selection()
   @notice = :news("Undone.")
+  @drop_mark()
 
   // The field may be smaller again.
-  if @mode is :drawing(brush) {
-    @mode = :drawing(Brush { cursor: brush.cursor })
-    if not @plan.field.bounds().has(brush.cursor.x, brush.cursor.y) { @start_drawing() }
+  if @mode is :drawing(brush) and not @plan.field.bounds().has(brush.cursor.x, brush.cursor.y) {
+    @start_drawing()
   }
 }
 
@@ -112,25 +116,27 @@ pub fn App.focus(self) -> Point {
 }
 
 pub fn App.remove_pitch(edit self) {
-  pitch = @selected_pitch() else return
-  @notice = :news("{pitch.name} is removed. Press u to undo.")
-  var changed = @plan
-  changed.remove_pitch(@selected)
-  @commit(changed)
+  index = @selected
+  name = copy @selected_pitch()?.name else return
+  @change((edit plan) => {
+    plan.remove_pitch(index)
+    :news("{name} is removed. Press u to undo.")
+  })
 }
 
 pub fn App.fix_or_free_pitch(edit self) {
-  pitch = @selected_pitch() else return
-  var changed = @plan
-  changed.set_fixed(@selected, not pitch.is_fixed)
-  @notice = :news(
-    if pitch.is_fixed {
-      "{pitch.name} is free to be shifted."
-    } else {
-      "{pitch.name} is fixed, and will only be moved by hand."
-    }
-  )
-  @commit(changed)
+  index = @selected
+  pitch = copy @selected_pitch() else return
+  @change((edit plan) => {
+    plan.set_fixed(index, not pitch.is_fixed)
+    :news(
+      if pitch.is_fixed {
+        "{pitch.name} is free to be shifted."
+      } else {
+        "{pitch.name} is fixed, and will only be moved by hand."
+      }
+    )
+  })
 }
 
 pub fn App.carry_bookings(edit self) {
@@ -144,14 +150,16 @@ pub fn App.carry_bookings(edit self) {
       == (old @earlier_plans).map(earlier => earlier.value) + [old @plan]
   }
 
-  name = @selected_pitch()?.name else return
-  var changed = @plan
-  carried = changed.carry_bookings(@selected) catch refusal {
+  index = @selected
+  name = copy @selected_pitch()?.name else return
+  @change((edit plan) => carried_notice(plan.carry_bookings(index), name)) catch refusal {
     reason = refusal.conflict.message(refusal.pitch)
-    return @warn("No layout changed. With these bookings in {refusal.layout}, {reason}")
+    @warn("No layout changed. With these bookings in {refusal.layout}, {reason}")
   }
+}
 
-  @notice = match carried {
+fn carried_notice(carried: Carried, name: Str) -> Notice {
+  match carried {
     :no_namesake => :warning("No other layout has a pitch named {name}.")
     :already_there => :news("The other layouts already have these bookings for {name}.")
     :changed(count) => {
@@ -159,8 +167,6 @@ pub fn App.carry_bookings(edit self) {
       :news("Carried the bookings of {name}: {layouts} changed. Press u to undo.")
     }
   }
-
-  @commit(changed)
 }
 
 fn App.pick_up(edit self) {
@@ -183,17 +189,17 @@ pub fn App.turn_pitch(edit self) {
 }
 
 pub fn App.put_down(edit self) {
-  :moving(held) = @mode else return
-  var changed = @plan
-
-  // allow(slow-guard): it only compares one pitch's bookings.
-  changed.place(held.index, held.pitch) catch refusal {
+  :moving(held) = copy @mode else return
+  @change((edit plan) => {
+    // allow(slow-guard): it only compares one pitch's bookings.
+    plan.place(held.index, held.pitch)
+    none
+  }) catch refusal {
     return @warn("Not here. {refusal.conflict.message(refusal.pitch)}")
   }
 
   @selected = held.index
   @mode = :browsing
-  @commit(changed)
 }
 
 pub fn App.start_pitch(edit self, format: Format) {
@@ -232,36 +238,46 @@ pub fn App.switch_layout(edit self, step: Int) {
 }
 
 pub fn App.copy_layout(edit self) {
-  var changed = @plan
-  changed.copy_layout()
-  @notice =
-    :news("{changed.layout().name} is a copy of {@plan.layout().name}. Press [ or ] to switch.")
-  @commit(changed)
+  @change((edit plan) => {
+    original = plan.layout().name
+    plan.copy_layout()
+    :news("{plan.layout().name} is a copy of {original}. Press [ or ] to switch.")
+  })
 }
 
 pub fn App.remove_layout(edit self) {
   if @plan.layouts.size == 1 { return @warn("The only layout can't be removed.") }
-  @notice = :news("{@plan.layout().name} is removed. Press u to undo.")
-  var changed = @plan
-  changed.remove_layout()
-  @commit(changed)
+  @change((edit plan) => {
+    name = plan.layout().name
+    plan.remove_layout()
+    :news("{name} is removed. Press u to undo.")
+  })
 }
 
 pub fn App.submit_layout_name(edit self) {
-  :renaming_layout(typed) = @mode else return
-  var changed = @plan
-  changed.rename_layout(entry.name(typed)) catch invalid { return @warn(invalid.message) }
+  :renaming_layout(typed) = copy @mode else return
+  @change((edit plan) => {
+    plan.rename_layout(entry.name(typed))
+    none
+  }) catch invalid {
+    return @warn(invalid.message)
+  }
+
   @mode = :browsing
-  @commit(changed)
 }
 
 pub fn App.edit_settings(edit self) { @mode = :editing_settings(SettingsForm.new(@plan)) }
 
 pub fn App.submit_settings(edit self) {
-  :editing_settings(form) = @mode else return
-  changed = form.applied_to(@plan) catch invalid { return @warn(invalid.message) }
+  :editing_settings(form) = copy @mode else return
+  @change((edit plan) => {
+    plan = form.applied_to(copy plan)
+    none
+  }) catch invalid {
+    return @warn(invalid.message)
+  }
+
   @mode = :browsing
-  @commit(changed)
 }
 
 pub fn App.start_drawing(edit self) {
@@ -271,69 +287,75 @@ pub fn App.start_drawing(edit self) {
 pub fn App.paint(edit self, square: Square) {
   claim if square.is_turf() { @plan.field.has_obstacles_of(old @plan.field) }
 
-  :drawing(brush) = @mode else return
-  var changed = @plan, field = @plan.field
-  brush.paint(edit field, square)
-  changed.set_field(field) catch refusal { return @warn(refusal.message()) }
-  @mode = :drawing(Brush { cursor: brush.cursor })
-  @commit(changed)
+  @draw((brush, edit field) => {
+    brush.paint(edit field, square)
+    none
+  })
 }
 
 pub fn App.remove_obstacles(edit self) {
+  @draw((brush, edit field) => match brush.remove_obstacles(edit field) {
+    0 => :warning("There's no fence or path there.")
+    count => :news("Removed {count.with_commas()} m² of fence or path. Press u to undo.")
+  })
+}
+
+// Changes the field with the brush. The line or box then ends, unless the change was refused.
+fn App.draw(edit self, make: fn(Brush, edit Field) -> Notice?) {
   :drawing(brush) = @mode else return
-  var changed = @plan, field = @plan.field
-  count = brush.remove_obstacles(edit field)
-  changed.set_field(field) catch _ { panic("more grass suits every layout") }
-  @notice = if count == 0 {
-    :warning("There's no fence or path there.")
-  } else {
-    :news("Removed {count.with_commas()} m² of fence or path. Press u to undo.")
+  @change((edit plan) => {
+    var field = plan.field
+    notice = make(brush, edit field)
+    plan.set_field(field)
+    notice
+  }) catch refusal {
+    return @warn(refusal.message())
   }
 
-  @mode = :drawing(Brush { cursor: brush.cursor })
-  @commit(changed)
+  @drop_mark()
+}
+
+pub fn App.drop_mark(edit self) {
+  if edit @mode is :drawing(brush) { brush.mark = none }
 }
 
 pub fn App.suggest_shifts(edit self) { @mode = :choosing_shift(shifts.suggest(@plan)) }
 
 pub fn App.accept(edit self, suggestion: Suggestion) {
-  var changed = @plan
-  shifts.apply(edit changed, suggestion) catch _ { panic("a suggested shift is always allowed") }
-  @selected = suggestion.shift.index
-  @commit(changed)
-  @suggest_shifts()
+  shift = suggestion.shift
+  @change((edit plan) => {
+    shifts.apply(edit plan, suggestion) catch _ { panic("a suggested shift is always allowed") }
+    name = plan.pitches()[shift.index].name
+    :news("{name} has moved {shift.text()}, which saves {money_text(suggestion.saving)}.")
+  })
 
-  name = @plan.pitches()[@selected].name
-  @notice = :news(
-    "{name} has moved {suggestion.shift.text()}, which saves {money_text(suggestion.saving)}."
-  )
+  @selected = shift.index
+  @suggest_shifts()
 }
 
 // Makes the shifts that the outlook gives for this season.
 pub fn App.follow_outlook(edit self) {
-  var changed = @plan
-  count = shifts.shift_each(edit changed).shifts().size
+  @change((edit plan) => {
+    before = copy plan
+    count = shifts.shift_each(edit plan).shifts().size
+    if count == 0 { return :news("There are no shifts to make this season.") }
+    made = count.with_noun("shift", "shifts")
+    saving = money_text(before.bill().cost - plan.bill().cost)
+    :news("Made {made}, saving {saving} this season. Press u to undo.")
+  })
+
   @mode = :browsing
-  @notice = :news(
-    if count == 0 {
-      "There are no shifts to make this season."
-    } else {
-      saving = money_text(@plan.bill().cost - changed.bill().cost)
-      "Made {count.with_noun("shift", "shifts")}, saving {saving} this season. Press u to undo."
-    }
-  )
-  @commit(changed)
 }
 
 pub fn App.end_season(edit self) {
-  var changed = @plan
-  @mode = :browsing
-  changed.end_season() catch _ {
-    return @warn("Season {@plan.season} is the last, so it can't be ended.")
+  @change((edit plan) => {
+    plan.end_season()
+    :news("Season {plan.season} has begun. Press s to look for shifts.")
+  }) catch _ {
+    @warn("Season {@plan.season} is the last, so it can't be ended.")
   }
 
-  @commit(changed)
-  @notice = :news("Season {@plan.season} has begun. Press s to look for shifts.")
+  @mode = :browsing
 }
 
 pub fn App.read(edit self, page: Str) { @mode = :reading(lines_of(page)) }

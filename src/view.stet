@@ -163,7 +163,7 @@ fn drawing_keys(edit app: App) {
     if ui.is_pressed(:char(' '), help: "start a line") { brush.start(:line) }
     if ui.is_pressed(:char('b'), help: "start a box") { brush.start(:box) }
     if brush.mark is not none {
-      if ui.is_pressed(:escape, help: "cancel") { brush.mark = none }
+      if ui.is_pressed(:escape, help: "cancel") { app.drop_mark() }
     } else if ui.is_pressed(:escape, help: "done") {
       app.mode = :browsing
     }
