@@ -53,25 +53,34 @@ fn part_way(from: Int, to: Int, step: Int, steps: Int) -> Int {
 pub fn Brush.paint(self, edit field: Field, square: Square) {
   claim if square.is_turf() { field.has_obstacles_of(old field) }
 
-  for area in @stroke() {
-    for y in area.top..area.bottom {
-      for x in area.left..area.right {
-        if field.at(x, y).is_turf() or not square.is_turf() { field.set(x, y, square) }
-      }
-    }
-  }
+  _ = @cover(edit field, square, over: if square.is_turf() { :turf } else { :anything })
 }
 
 // Turns fences and paths into unworn grass, and returns how many squares that was.
 pub fn Brush.remove_obstacles(self, edit field: Field) -> Int {
   claim field.has_turf_of(old field)
 
+  @cover(edit field, :grass(0), over: :obstacles)
+}
+
+type Ground = turf | obstacles | anything
+
+fn Ground.has(self, square: Square) -> Bool {
+  match self {
+    :turf => square.is_turf()
+    :obstacles => not square.is_turf()
+    :anything => true
+  }
+}
+
+// Puts `square` on one kind of ground within the stroke, and returns how many squares that was.
+fn Brush.cover(self, edit field: Field, square: Square, over: Ground) -> Int {
   var count = 0
   for area in @stroke() {
     for y in area.top..area.bottom {
       for x in area.left..area.right {
-        if not field.at(x, y).is_turf() {
-          field.set(x, y, :grass(0))
+        if over.has(field.at(x, y)) {
+          field.set(x, y, square)
           count += 1
         }
       }
