@@ -22,14 +22,20 @@ pub type Mode =
   | editing_settings(SettingsForm)
   | renaming_layout(Text)
   | drawing(Brush)
-  | reading(Frozen<List<Text>>)
-  | reading_outlook(Frozen<List<Text>>)
+  | reading(Page)
   | choosing_shift(List<Suggestion>)
   | ending_season
 
 // A pitch that has been picked up. It isn't in the plan until it's put down, so it can be carried
 // over a path or another pitch.
 pub data HeldPitch { index: Size, pitch: Pitch }
+
+// Text that takes the place of the map. On the outlook, Enter makes this season's shifts.
+pub data Page { lines: Frozen<List<Text>>, is_outlook: Bool }
+
+fn Page.new(text: Str, is_outlook: Bool = false) -> Page {
+  Page { lines: Frozen.of(text.lines().map(line => "{line}")), is_outlook }
+}
 
 pub type Notice = news(Text) | warning(Text)
 
@@ -77,9 +83,10 @@ pub fn App.undo(edit self) {
 
 pub fn App.warn(edit self, message: Str) { @notice = :warning(message) }
 
-// One of them may have been the Esc that left a page of shifts, so the next key mustn't make one.
+// The keyboard had to drop some keys. One of them may have been the Esc that left a page of shifts,
+// so such a page is closed before the next key can make a shift.
 pub fn App.report_dropped_keys(edit self) {
-  if @mode is :reading_outlook(_) | :choosing_shift(_) { @mode = :browsing }
+  if @mode is :reading(Page { is_outlook: true, .. }) | :choosing_shift(_) { @mode = :browsing }
   @warn("Some keys that were pressed before the screen opened were dropped.")
 }
 
@@ -358,11 +365,9 @@ pub fn App.end_season(edit self) {
   @mode = :browsing
 }
 
-pub fn App.read(edit self, page: Str) { @mode = :reading(lines_of(page)) }
+pub fn App.read(edit self, text: Str) { @mode = :reading(Page.new(text)) }
 
 pub fn App.read_outlook(edit self) {
-  page = outlook_page.text(@plan) catch refusal { return @warn(refusal.message()) }
-  @mode = :reading_outlook(lines_of(page))
+  text = outlook_page.text(@plan) catch refusal { return @warn(refusal.message()) }
+  @mode = :reading(Page.new(text, is_outlook: true))
 }
-
-fn lines_of(page: Str) -> Frozen<List<Text>> { Frozen.of(page.lines().map(line => "{line}")) }

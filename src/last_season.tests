@@ -41,7 +41,8 @@ test "near the last season, every page opens that fits, and no key panics" {
   var plan = in_season(Plan.new(Field.new(2, 2)), last - (seasons_left - 1))
   plan.rates.outlook_seasons = length
 
-  expect (after_keys(plan, "o").app.mode is :reading_outlook(_)) == (length <= seasons_left)
+  is_open = after_keys(plan, "o").app.mode is :reading(page) and page.is_outlook
+  expect is_open == (length <= seasons_left)
   expect after_keys(plan, "p").screen.contains("season {plan.season}")
   expect after_keys(plan, "Eyo\r".repeat(seasons_left)).app.plan.season == last
 }

@@ -1,7 +1,7 @@
 // What the screen shows, and what each key does.
 import extra/term_ui as ui
 import extra/tui { Style }
-import ./app { App, Notice }
+import ./app { App, Notice, Page }
 import ./dialogs
 import ./field_map { Scene }
 import ./keyboard
@@ -23,8 +23,8 @@ pub fn show(edit app: App, save_failure: Text? = none) {
   })
 
   title_bar(app.plan)
-  if app.mode is :reading(lines) | :reading_outlook(lines) {
-    ui.scroll_list("page", lines.value.size, index => ui.text(lines.value[index]))
+  if app.mode is :reading(page) {
+    ui.scroll_list("page", page.lines.value.size, index => ui.text(page.lines.value[index]))
   } else {
     map_and_sidebar(app)
   }
@@ -37,8 +37,7 @@ pub fn show(edit app: App, save_failure: Text? = none) {
     :browsing => browsing_keys(edit app)
     :moving(_) => moving_keys(edit app)
     :drawing(_) => drawing_keys(edit app)
-    :reading(_) => reading_keys(edit app)
-    :reading_outlook(_) => outlook_keys(edit app)
+    :reading(page) => reading_keys(edit app, page)
     :choosing_format => dialogs.choose_format(edit app)
     :choosing_shift(suggestions) => dialogs.choose_shift(edit app, suggestions)
     :editing_pitch(_) => dialogs.pitch_form(edit app)
@@ -47,7 +46,7 @@ pub fn show(edit app: App, save_failure: Text? = none) {
     :ending_season => dialogs.confirm_end_of_season(edit app)
   }
 
-  if app.mode is not :reading(_) | :reading_outlook(_) and ui.is_pressed(:char('z'), help: "zoom") {
+  if app.mode is not :reading(_) and ui.is_pressed(:char('z'), help: "zoom") {
     app.zoom = app.zoom.next
   }
 }
@@ -170,11 +169,10 @@ fn drawing_keys(edit app: App) {
   }
 }
 
-fn reading_keys(edit app: App) {
-  if ui.is_pressed(:escape, help: "back") or ui.is_pressed(:char('q')) { app.mode = :browsing }
-}
+fn reading_keys(edit app: App, page: Page) {
+  if page.is_outlook and ui.is_pressed(:enter, help: "make this season's shifts") {
+    app.follow_outlook()
+  }
 
-fn outlook_keys(edit app: App) {
-  if ui.is_pressed(:enter, help: "make this season's shifts") { app.follow_outlook() }
-  reading_keys(edit app)
+  if ui.is_pressed(:escape, help: "back") or ui.is_pressed(:char('q')) { app.mode = :browsing }
 }
