@@ -20,7 +20,7 @@ const retry_interval = 500ms
 type State {
   app: App,
   file: PlanFile,
-  has_started: Bool = false,
+  has_opened_screen: Bool = false,
   ending: ui.Ending = :interrupted,
   save_failure: Text? = none,
 }
@@ -46,7 +46,7 @@ pub fn run(take file: PlanFile, path: Path) -> u8 {
   }
 
   // A terminal that fails later on may leave work to save, but one that never opened can't.
-  if not state.has_started { return exit_code }
+  if not state.has_opened_screen { return exit_code }
 
   if last_save.save_or_rescue(edit state.file, path, state.app) { exit_code } else { 1 }
 }
@@ -54,7 +54,10 @@ pub fn run(take file: PlanFile, path: Path) -> u8 {
 // Takes over the terminal, runs the view until it ends, and then puts the terminal back.
 fn run_on_screen(edit state: State, path: Path) -> ui.Ending {
   (_, received) = terminal.full_screen(time_to_stop, screen => {
-    state.has_started = true
+    state.has_opened_screen = true
+
+    // The first `ScreenIo` is the real terminal. The second wraps it, and takes over just the
+    // reading of keys, so it needs the first to pass everything else on to.
     with Typed = Backlog.new(), ScreenIo = screen.io(), ScreenIo = TypedKeys {} {
       keyboard.listen_during(edit state, (edit lent) => run_view(edit lent, path))
     }

@@ -3,16 +3,17 @@
 // A terminal sends Alt-E as Esc and e, and Home as Esc, [ and H, so only a pause shows that an Esc
 // was a key by itself. The screen's thread may be busy for seconds, and would miss that pause. This
 // one is always listening, and passes each key on in a code that needs no pause after it.
-import colors
 import cores
 import screen_io { ScreenIo }
 import tasks
 import extra/term_ui as ui
-import extra/tui { Event, InputParser }
+import extra/tui { Event, InputParser, Mods }
 
-// The view gets this in place of keys that had to be dropped. An ordinary terminal can't send it.
-pub const dropped: Event = :key(:escape, :super)
-const dropped_code = "\x1b[27;9u"
+// The view gets this key in place of those that had to be dropped. An ordinary terminal can't send
+// it. It has to travel as a code like any other key, and the view knows it as an event, so both are
+// made from the same modifier.
+const dropped_mods: Mods = :super
+pub const dropped: Event = :key(:escape, dropped_mods)
 
 const max_read_bytes = 64 << 10
 const first_read_time = 20ms  // long enough to get any keys that are already waiting
@@ -20,18 +21,18 @@ const first_read_time = 20ms  // long enough to get any keys that are already wa
 // The keys that have been pressed, and that the screen hasn't taken yet.
 pub type Backlog {
   codes: List<u8> = [],
-  has_started: Bool = false,
+  has_read_early_keys: Bool = false,  // those from before the screen opened, if there were any
   has_ended: Bool = false,
   changed: tasks.Notify,
 }
 
-pub locked port Typed = Backlog { add, end, remove_first, is_started, changes }
+pub locked port Typed = Backlog { add, end, remove_first, is_listening, changes }
 
 pub fn Backlog.new() -> Backlog { Backlog { changed: tasks.Notify.new() } }
 
 fn Backlog.add(edit self, codes: [u8]) {
   @codes.extend(codes)
-  @has_started = true
+  @has_read_early_keys = true
   @changed.wake_all()
 }
 
@@ -50,7 +51,7 @@ fn Backlog.remove_first(edit self, max_bytes: Size) -> ScreenIo.read? {
   :bytes(replace(edit @codes, rest))
 }
 
-fn Backlog.is_started(self) -> Bool { @has_started }
+fn Backlog.is_listening(self) -> Bool { @has_read_early_keys }
 
 fn Backlog.changes(self) -> tasks.Notify { @changed }
 
@@ -58,10 +59,11 @@ fn Backlog.changes(self) -> tasks.Notify { @changed }
 pub fn listen_during<S: Owned>(edit state: S, use_screen: concurrent fn(edit S)) {
   tasks.cancel_when_with(
     edit state,
+    // Core 0 is this thread, which the screen keeps busy, so only core 1 is free to listen.
     () => cores.each(2, core => if core == 1 { listen() }),
     (edit lent) => {
       // Drawing the first screen is already slow enough to miss a pause.
-      if Typed.changes().wait_until(() => Typed.is_started()) { use_screen(edit lent) }
+      if Typed.changes().wait_until(() => Typed.is_listening()) { use_screen(edit lent) }
     },
   )
 }
@@ -100,7 +102,7 @@ fn early_codes(edit parser: InputParser) -> List<u8> {
     if sent == "\n" { codes.push('\r') } else { codes.extend(code_of(event, sent)) }
   }
 
-  if is_dropping { codes.extend(dropped_code) }
+  if is_dropping { codes.extend(kitty_code('\x1b', dropped_mods)) }
   codes
 }
 
@@ -114,12 +116,19 @@ fn may_hide_escape(event: Event, sent: [u8]) -> Bool {
 // Returns a code that means this event whatever comes straight after it.
 fn code_of(event: Event, sent: [u8]) -> List<u8> {
   match event {
-    :key(:escape, :plain) => copy "\x1b[27u".bytes
-    :key(:char(char), :alt) => "\x1b[{Int(char)};3u".into_bytes()
+    :key(:escape, :plain) => kitty_code('\x1b', :plain)
+    :key(:char(char), :alt) => kitty_code(char, :alt)
     :paste(text) => "\x1b[200~{text}\x1b[201~".into_bytes()
     :unknown(_) => []  // It does nothing, and may be half of a code.
     :key(_, _) | :mouse(_) | :focus_gained | :focus_lost | :answer(_, _) => copy sent
   }
+}
+
+// Spells a key as kitty's keyboard protocol does, which the screen's parser reads whatever the
+// terminal is. That's the character's number, and then one more than the modifiers' bits, in whose
+// order `Mods` lists its cases. So Esc is `\x1b[27;1u`, and Alt-E is `\x1b[101;3u`.
+fn kitty_code(char: Char, mods: Mods) -> List<u8> {
+  "\x1b[{Int(char)};{1 + Int(mods)}u".into_bytes()
 }
 
 // Wraps the terminal's `ScreenIo`, so that keys come from `Typed`.
@@ -132,13 +141,5 @@ pub TypedKeys is ScreenIo {
     read
   }
 
-  fn size(self) -> (Int, Int) { ScreenIo.size() }
-  fn palette(self) -> colors.ColorSupport { ScreenIo.palette() }
-  fn is_full_screen(self) -> Bool { ScreenIo.is_full_screen() }
-  fn hold(self) { ScreenIo.hold() }
-  fn release(self) { ScreenIo.release() }
-  fn draw(self, text: Str) -> ScreenIo.draw { ScreenIo.draw(text) }
-  fn write(self, text: Str) { ScreenIo.write(text) }
-  fn wait_for_resize(self) -> ScreenIo.wait_for_resize { ScreenIo.wait_for_resize() }
-  fn suspend(self) -> ScreenIo.suspend { ScreenIo.suspend() }
+  forward size, palette, is_full_screen, hold, release, draw, write, wait_for_resize, suspend
 }
