@@ -358,8 +358,8 @@ pub fn App.end_season(edit self) {
   @change((edit plan) => {
     plan.end_season()
     :news("Season {plan.season} has begun. Press s to look for shifts.")
-  }) catch _ {
-    @warn("Season {@plan.season} is the last, so it can't be ended.")
+  }) catch refusal {
+    @warn(refusal.message())
   }
 
   @mode = :browsing

@@ -1,6 +1,6 @@
 // What the coming seasons will cost, at today's price, rates and bookings.
 import ./bill { Bill }
-import ./plan { Plan, Season, last_season }
+import ./plan { PastLastSeason, Plan, Season, last_season }
 import ./rates { Money }
 import ./shifts { Round, Shift }
 import ./summer
@@ -31,10 +31,6 @@ spec fn Year.follows(self, course: Course) -> Bool {
     }
 }
 
-pub data TooLong {}
-
-pub fn TooLong.message(self) -> Text { "The outlook would go past the last season, {last_season}." }
-
 // Plays the layout that's showing, on a copy of the plan.
 pub fn play(plan: Plan, course: Course) -> List<Year> {
   claim succeeds == (plan.season + plan.rates.outlook_seasons - 1 <= last_season)
@@ -54,7 +50,7 @@ pub fn play(plan: Plan, course: Course) -> List<Year> {
     every year in result { shifts.keeps_fixed(plan.pitches(), year.played.pitches()) }
   }
 
-  if plan.rates.outlook_seasons - 1 > last_season - plan.season { fail TooLong {} }
+  if plan.rates.outlook_seasons - 1 > last_season - plan.season { fail PastLastSeason.outlook }
 
   var years = List<Year>(), ahead = copy plan
   for index in 0..plan.rates.outlook_seasons {

@@ -17,7 +17,15 @@ pub const last_season = Int.max_value()
 
 pub type Season = Int where it >= 1
 
-pub data NoSeasonLeft {}
+// What was refused, because there's no season after the last.
+pub type PastLastSeason = ending | outlook
+
+pub fn PastLastSeason.message(self) -> Text {
+  match self {
+    :ending => "Season {last_season} is the last, so it can't be ended."
+    :outlook => "The outlook would go past the last season, {last_season}."
+  }
+}
 
 pub type Plan {
   pub readonly season: Season = 1,
@@ -283,7 +291,7 @@ pub fn Plan.end_season(edit self) {
   claim @layouts == old @layouts and @current == old @current
   claim @rates == old @rates and @posts == old @posts
 
-  if @season == last_season { fail NoSeasonLeft {} }
+  if @season == last_season { fail PastLastSeason.ending }
   @field = summer.repair(@field, @pitches(), @rates)
   @season += 1
 }
