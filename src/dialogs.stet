@@ -6,7 +6,7 @@ import ./app { App }
 import ./bill { money_text }
 import ./keys
 import ./pattern { Pattern }
-import ./pitch { Format }
+import ./pitch { Format, numbered_name }
 import ./shifts { Suggestion }
 
 const dialog_columns = 66
@@ -43,7 +43,7 @@ pub fn choose_shift(edit app: App, suggestions: [Suggestion]) {
       name = tui.truncate(app.plan.pitches()[suggestion.shift.index].name, 20)
       rows.push([
         "{index + 1}",
-        "Pitch {suggestion.shift.index + 1}: {name}",
+        numbered_name(suggestion.shift.index, name),
         suggestion.shift.text(),
         "saves {money_text(suggestion.saving)}",
       ])

@@ -2,9 +2,9 @@
 import unicode
 import ./bill { money_text }
 import ./outlook { Course, Year, total }
-import ./pitch { Pitch }
+import ./pitch { Pitch, numbered_name }
 import ./plan { Plan }
-import ./report { heading }
+import ./report { bill_cells, bill_titles, heading }
 
 data Outlook { staying_put: List<Year>, shifting: List<Year> }
 
@@ -80,7 +80,7 @@ fn seasons(plan: Plan) -> Text {
 fn assumptions(plan: Plan) -> Text {
   var lines = "This assumes today's price, rates and bookings.\n"
   for index, pitch in plan.pitches() {
-    if pitch.is_fixed { lines.add("Pitch {index + 1}: {pitch.name} is fixed.\n") }
+    if pitch.is_fixed { lines.add("{numbered_name(index, pitch.name)} is fixed.\n") }
   }
 
   lines
@@ -88,15 +88,10 @@ fn assumptions(plan: Plan) -> Text {
 
 fn bills(course: Course, years: [Year]) -> Text {
   dearest = outlook.dearest(years)
-  var rows: List<List<Text>> = [["Season", "To replace", "Paid twice", "Cost"]]
+  var rows: List<List<Text>> = [["Season"] + bill_titles]
   for index, year in years {
-    rows.push([
-      "{year.season}",
-      "{year.bill.squares.with_commas()} m²",
-      "{year.bill.repeat_squares.with_commas()} m²",
-      money_text(year.bill.cost),
-      if index == dearest { "dearest" } else { "" },
-    ])
+    remark: Text = if index == dearest { "dearest" } else { "" }
+    rows.push(["{year.season}"] + bill_cells(year.bill) + [remark])
   }
 
   rows.push(["Total", "", "", money_text(total(years))])
@@ -105,7 +100,7 @@ fn bills(course: Course, years: [Year]) -> Text {
 
 fn shift_list(year: Year, pitches: [Pitch]) -> Text {
   lines = year.shifts()
-    .map(shift => "  Pitch {shift.index + 1}: {pitches[shift.index].name}, {shift.text()}\n")
+    .map(shift => "  {numbered_name(shift.index, pitches[shift.index].name)}, {shift.text()}\n")
   if lines.is_empty() { return "No shifts for season {year.season}.\n" }
   "Shifts for season {year.season}:\n{lines.join("")}"
 }

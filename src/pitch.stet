@@ -22,6 +22,9 @@ pub fn unused_name(noun: Str, count: Size, taken: [Name]) -> Name {
   }
 }
 
+// Names may repeat, so this adds the number that the sidebar gives, as in "Pitch 1: First XI".
+pub fn numbered_name(index: Size, name: Str) -> Text { "Pitch {index + 1}: {name}" }
+
 // The usual sizes, in metres. A pitch starts as one of these and may then be given any size.
 pub table Format | title: Str    | length: Side | width: Side {
   full_size      | "Full-size"   | 100          | 64

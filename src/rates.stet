@@ -14,7 +14,7 @@ pub type Seasons = Int where 1 <= it <= max_seasons
 pub data Rates {
   turf_price: Price = 12.50,  // for one square, laid
   season_weeks: Weeks = 30,
-  turf_life: Hours = 120,        // of matches, on the busiest square of a goalmouth
+  turf_life: Hours = 120,        // of matches, in the middle of a goal line
   regrowth: Percent = 40,        // of a square's damage, over the summer
   outlook_seasons: Seasons = 5,  // counting this one
 }

@@ -1,6 +1,6 @@
 // The costs for the finance committee, and the measurements for the groundskeeper.
 import unicode
-import ./bill { money_text }
+import ./bill { Bill, money_text }
 import ./pitch { Pitch }
 import ./placement
 import ./plan { Plan }
@@ -32,20 +32,25 @@ pub fn text(plan: Plan) -> Text {
 
 pub fn heading(title: Str, rule: Str) -> Text { "{title}\n{rule.repeat(title.char_count())}\n" }
 
+pub const bill_titles: List<Text> = ["To replace", "Paid twice", "Cost"]
+
+// The cells that go under `bill_titles`.
+pub fn bill_cells(bill: Bill) -> List<Text> {
+  [
+    "{bill.squares.with_commas()} m²",
+    "{bill.repeat_squares.with_commas()} m²",
+    money_text(bill.cost),
+  ]
+}
+
 fn costs(plan: Plan) -> Text {
   bills = plan.layouts.map(layout => plan.bill_for(layout.pitches))
   lowest = bills.map(bill => bill.cost).min() else panic("a plan has a layout")
-  var rows: List<List<Text>> = [["Layout", "Pitches", "To replace", "Paid twice", "Cost", "Extra"]]
+  var rows: List<List<Text>> = [["Layout", "Pitches"] + bill_titles + ["Extra"]]
   for index, bill in bills {
     layout = plan.layouts[index]
-    rows.push([
-      layout.name,
-      "{layout.pitches.size}",
-      "{bill.squares.with_commas()} m²",
-      "{bill.repeat_squares.with_commas()} m²",
-      money_text(bill.cost),
-      if bill.cost == lowest { "cheapest" } else { "+{money_text(bill.cost - lowest)}" },
-    ])
+    extra: Text = if bill.cost == lowest { "cheapest" } else { "+{money_text(bill.cost - lowest)}" }
+    rows.push([layout.name, "{layout.pitches.size}"] + bill_cells(bill) + [extra])
   }
 
   weeks = plan.rates.season_weeks.with_noun("week", "weeks")
