@@ -35,7 +35,6 @@ These are the ones that neither SPEC.md nor README.md gives.
 - `b` carries even an empty list of bookings, and to fixed pitches too. It never changes the layout that's showing, and does nothing while a pitch is being moved. Its refusal names the first layout that would have a clash, the two pitches and the booking.
 
 ### Costs, shifts and the outlook
-- The patterns of wear and the starting rates are estimates. The club tunes the rates against a real bill.
 - Amounts have no currency sign. The price of a square includes laying it.
 - Damage is carried over in whole percents. Drawing wear on new turf says that it wasn't relaid after all, so it's no longer counted as paid for twice.
 - A suggestion never turns a pitch, and a shift's length is measured in a straight line. It looks only at this season's bill, so it can add to "paid for twice", or to next season's bill.
@@ -56,4 +55,3 @@ These are the ones that neither SPEC.md nor README.md gives.
 - Only a change is a reason to write the file, and the layout that's showing is saved along with it. Opening the outlook isn't a change. Nor is creating a missing file, which is only done once the screen has opened.
 - A save that fails is tried again twice a second. Until one goes through, the screen says "Not saved", and whether the file is missing or has changed.
 - After a change, even one that was undone, ending with a file that isn't byte for byte what was last saved counts as ending with unsaved work. That includes a later save by someone else. Quitting then exits with 1.
-- After a signal, the program has two minutes to finish the keys that it has begun on. Then it's stopped, with no last save.
